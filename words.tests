@@ -1,0 +1,53 @@
+// Puts a ^ before each character that starts a word.
+fn marked(text: Str) -> Text {
+  characters = text.char_list()
+  var output = ""
+  for position, character in characters {
+    if starts_word(characters, position) { output.push('^') }
+    output.push_char(character)
+  }
+
+  output
+}
+
+test "a word starts the text, or follows a separator" {
+  expect marked("open recent file") == "^open ^recent ^file"
+  expect marked("src/fuzzy_find-all.stet") == "^src/^fuzzy_^find-^all.^stet"
+  expect marked("  (no\tsugar)") == "  (^no\t^sugar)"
+  expect marked("tea—green\u{a0}leaf🍵cup") == "^tea—^green\u{a0}^leaf🍵^cup"
+}
+
+test "a capital starts a word, unless it continues a word of capitals" {
+  expect marked("openRecentFile") == "^open^Recent^File"
+  expect marked("WHOLE MILK") == "^WHOLE ^MILK"
+  expect marked("parseHTTPHeader") == "^parse^HTTP^Header"
+}
+
+test "a number is a word of its own" { expect marked("utf16le 500ML") == "^utf^16^le ^500^ML" }
+
+test "an apostrophe doesn't end a word, but a quotation mark does" {
+  expect marked("Ben's 90’s") == "^Ben's ^90’s"
+  expect marked("O'Brien") == "^O'^Brien"
+  expect marked("'tis 'quoted'") == "'^tis '^quoted'"
+}
+
+test "letters beyond ASCII follow the same rules" {
+  expect marked("crème brûlée") == "^crème ^brûlée"
+  expect marked("новыйФайл") == "^новый^Файл"
+  expect marked("緑茶 抹茶") == "^緑茶 ^抹茶"
+}
+
+test "a combining mark belongs to the letter before it" {
+  expect marked("cre\u{300}me") == "^cre\u{300}me"
+  expect marked("CRE\u{300}ME") == "^CRE\u{300}ME"
+  expect marked("XMLE\u{301}dit") == "^XML^E\u{301}dit"
+  expect marked("cafe\u{301}'s") == "^cafe\u{301}'s"
+  expect marked("\u{301}a") == "\u{301}^a"
+}
+
+test "the shortcuts for ASCII agree with Unicode" {
+  character = Char(u8(each(0..128)))
+  if character != '\'' {
+    expect kind_of(character) == kind_in(unicode.category(character))
+  }
+}
