@@ -2,6 +2,11 @@
 
 pub module
 
+import ./alignment
+
+// A score, where higher is better, and the positions of the characters to highlight.
+pub type Alignment = alignment.Alignment
+
 // Says which characters count as the same.
 pub type CaseRule =
   | exact                   // A character matches only itself.
@@ -37,4 +42,12 @@ pub fn Query.matches(self, text: Str) -> Bool {
   }
 
   false
+}
+
+// Returns the highest-scoring way to spell the query with the text's characters, or none if the
+// text doesn't match. A match takes time and memory in proportion to its length times the query's.
+pub fn Query.align(self, text: Str) -> Alignment? {
+  if not @matches(text) { return none }
+  characters = text.char_list()
+  alignment.best(@keys, characters.map(character => @case_rule.key(character)), characters)
 }

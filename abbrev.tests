@@ -34,3 +34,38 @@ test "the bytes of different characters don't add up to a match" {
   // é is C3 A9, and these are C3 A3 and C2 A9.
   expect not Query("é").matches("ã©")
 }
+
+fn positions(typed: Str, text: Str) -> List<Size>? { Query(typed).align(text)?.positions }
+fn score(typed: Str, text: Str) -> Int? { Query(typed).align(text)?.score }
+
+test "the best alignment is found, and not just the first" {
+  expect positions("ct", "Select Current Tab") == [7, 15]
+  expect positions("tab", "Toggle Sidebar Tab") == [15, 16, 17]
+  expect positions("sa", "Save All") == [0, 1]
+  expect positions("ba", "Save All") is none
+}
+
+test "of equally good alignments, the earliest is highlighted" {
+  expect positions("an", "banana") == [1, 2]
+}
+
+test "positions count characters, and not bytes" {
+  expect positions("cb", "🍮 crème brûlée") == [2, 8]
+}
+
+test "scores follow the weights" {
+  expect score("milk", "Milk") == 4 * 32 + 8
+  expect score("milk", "Milk Chocolate") == 4 * 32
+  expect score("milk", "Whole Milk") == 4 * 32 - 4
+  expect score("milk", "Buttermilk") == 3 * 32 - 4
+  expect score("mc", "Milk Chocolate") == 2 * 32 - 4 - 4
+  expect score("mk", "Milk") == 32 - 4 - 2
+}
+
+test "a text matches however poor its score" {
+  expect score("ab", "xa{"x".repeat(100_000)}b") == -4 - 4 - 100_000
+}
+
+test "an empty query scores nothing, even on an empty text" {
+  expect Query("").align(each("", "a")) == Alignment { score: 0, positions: [] }
+}
