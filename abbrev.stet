@@ -51,3 +51,22 @@ pub fn Query.align(self, text: Str) -> Alignment? {
   characters = text.char_list()
   alignment.best(@keys, characters.map(character => @case_rule.key(character)), characters)
 }
+
+// An item that matched. It's borrowed from the caller's list, where it's at `index`. The positions
+// count the characters of its text from 0, and not the bytes.
+pub data Match<Item> { item: read Item, index: Size, score: Int, positions: List<Size> }
+
+// Returns the items that match, best first. Those that tie keep their order, so an empty query
+// returns them all as given. `text_of` is called once for each item.
+pub fn Query.rank<Item>(self, items: [Item], text_of: fn(Item) -> Text) -> List<Match<Item>> {
+  from items
+
+  var matches = List<Match<Item>>()
+  for index, item in items {
+    Alignment { score, positions } = @align(text_of(item)) else continue
+    matches.push(Match { item, index, score, positions })
+  }
+
+  matches.sort_by_int(found => -found.score)
+  matches
+}

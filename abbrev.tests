@@ -69,3 +69,51 @@ test "a text matches however poor its score" {
 test "an empty query scores nothing, even on an empty text" {
   expect Query("").align(each("", "a")) == Alignment { score: 0, positions: [] }
 }
+
+fn ranked(typed: Str, names: [Text]) -> List<Text> {
+  Query(typed).rank(names, name => name).map(found => found.item)
+}
+
+test "the likeliest items come first" {
+  expect ranked("milk", ["Buttermilk", "Tea", "Whole Milk", "Milk Chocolate", "Milk"])
+    == ["Milk", "Milk Chocolate", "Whole Milk", "Buttermilk"]
+  expect ranked("of", ["Go to Definition", "Profile", "Open File"])
+    == ["Open File", "Profile", "Go to Definition"]
+}
+
+test "an empty query returns everything as given" (names: List<Text>) {
+  expect ranked("", names) == names
+  expect ranked("", ["b", "", "a", "b"]) == ["b", "", "a", "b"]
+}
+
+test "ties keep their order in a long list" {
+  names = List.filled_by(3000, n => if n % 3 == 0 { "a tea {9999 - n}" } else { "tea {9999 - n}" })
+  expect ranked("tea", names)
+    == names.filter(name => name.starts_with("tea")) + names.filter(name => name.starts_with("a"))
+}
+
+test "an item's whole text puts it before a longer one" (name: Text, before: Text, after: Text) {
+  if not name.is_empty() {
+    expect ranked(name, [before + name + after, name])[0] == name
+  }
+}
+
+// It's unique, so ranking can't have copied it.
+unique type Product { brand: Text, name: Text }
+
+test "items may be of any type, and their text may be worked out" {
+  products = [Product { brand: "Acme", name: "Rice" }, Product { brand: "Acme", name: "Tea" }]
+  matches = Query("at").rank(products, product => "{product.brand} {product.name}")
+  expect matches.size == 1
+  expect matches[0].item.name == "Tea" and matches[0].index == 1 and matches[0].positions == [0, 5]
+}
+
+test "each item's text is asked for once" {
+  var asked = List<Int>()
+  _ = Query("1").rank([21, 3, 1], number => {
+    asked.push(number)
+    "{number}"
+  })
+
+  expect asked == [21, 3, 1]
+}

@@ -128,3 +128,20 @@ test "long gaps are weighed against word starts as the model does" {
     }
   }
 }
+
+test "a ranking agrees with the model" (typed: Typed, names: List<Name>, rule: Rule) {
+  // Each match goes after all the earlier ones that score at least as much.
+  var expected = List<(Int, Alignment)>()
+  for index, name in names {
+    best = best_of_all(typed, name, rule) else continue
+    expected.insert(expected.count(((_, other)) => other.score >= best.score), (index, best))
+  }
+
+  matches = query_for(typed, rule).rank(names, name => written(name))
+  expect matches.size == expected.size
+  for place, (index, best) in expected {
+    found = matches[place]
+    expect found.index == index and found.item == names[index]
+    expect found.score == best.score and found.positions == best.positions
+  }
+}
