@@ -2,6 +2,7 @@
 
 pub module
 
+import unicode
 import ./alignment
 
 // A score, where higher is better, and the positions of the characters to highlight.
@@ -69,4 +70,32 @@ pub fn Query.rank<Item>(self, items: [Item], text_of: fn(Item) -> Text) -> List<
 
   matches.sort_by_int(found => -found.score)
   matches
+}
+
+// A stretch of a text that's drawn in one style.
+pub data Span { text: Str, is_highlighted: Bool }
+
+// Cuts a text into spans that are highlighted and plain by turns, given the positions of its match.
+// It never cuts what a reader sees as one character, such as a letter and its combining accent, and
+// highlights all of that if any part matched.
+pub fn spans(text: Str, positions: [Size]) -> List<Span> {
+  from text
+
+  var is_matched = List.filled(text.char_count(), false)
+  for position in positions {
+    if position >= is_matched.size { panic("these positions are from another text") }
+    is_matched[position] = true
+  }
+
+  var output = List<Span>(), position = 0, start = 0, end = 0
+  for grapheme in unicode.graphemes(text) {
+    next = position + grapheme.char_count()
+    is_highlighted = is_matched[position..next].has(true)
+    if output.last()?.is_highlighted == is_highlighted { _ = output.pop() } else { start = end }
+    end += grapheme.size
+    output.push(Span { text: text[start..end], is_highlighted })
+    position = next
+  }
+
+  output
 }

@@ -117,3 +117,34 @@ test "each item's text is asked for once" {
 
   expect asked == [21, 3, 1]
 }
+
+fn bracketed(text: Str, highlighted: [Size]) -> Text {
+  spans(text, highlighted)
+    .map(span => if span.is_highlighted { "[{span.text}]" } else { "{span.text}" })
+    .join("")
+}
+
+test "neighboring positions share a span" {
+  expect bracketed("Open File", [0, 1, 5]) == "[Op]en [F]ile"
+  expect bracketed("🍮 brûlée", [4, 7]) == "🍮 br[û]lé[e]"
+  expect bracketed("Tea", []) == "Tea"
+  expect spans("", []).is_empty()
+}
+
+test "a span keeps an accent with its letter" {
+  expect bracketed("cre\u{300}me", [2, 5]) == "cr[e\u{300}]m[e]"
+  expect bracketed("cre\u{300}me", [3]) == "cr[e\u{300}]me"
+}
+
+test "spans make up the text, and cover each position" (text: Text, picks: List<u8>) {
+  highlighted = picks.map(pick => Size(pick)).filter(position => position < text.char_count())
+  parts = spans(text, highlighted)
+  expect parts.map(span => span.text).join("") == text
+  expect parts.all(span => not span.text.is_empty())
+  for at in 1..parts.size {
+    expect parts[at].is_highlighted != parts[at - 1].is_highlighted
+  }
+
+  styles = parts.flat_map(span => List.filled(span.text.char_count(), span.is_highlighted))
+  expect highlighted.all(position => styles[position])
+}
