@@ -1,0 +1,34 @@
+// Times the package on a million names, and on the texts that cost it most.
+
+import abbrev { Query }
+import random
+import unicode
+
+const vocabulary: List<Text> = [
+  "Open", "Recent", "File", "Toggle", "Sidebar", "Whole", "Milk", "Organic", "Crème", "Chocolate",
+  "Select", "Current", "Tab", "Format", "Document", "Green", "Tea", "500ml", "Workspace", "Debug",
+]
+
+fn random_names(count: Size) -> List<Text> {
+  var rng = random.new(1)
+  List.filled_by(
+    count,
+    _ => List.filled_by(4, _ => vocabulary[rng.below(vocabulary.size)]).join(" "),
+  )
+}
+
+fn time(label: Str, query: Query, names: [Text]) {
+  start = Clock.monotonic()
+  matches = query.rank(names, name => name)
+  Console.print("{label}: {matches.size} of {names.size} in {Clock.monotonic() - start}")
+}
+
+fn main() {
+  names = random_names(1_000_000)
+  for typed in ["", "e", "of", "orf", "milkchoc", "zzz"] { time("'{typed}'", Query(typed), names) }
+  time("'orf', folded", Query("orf", :fold(unicode.fold_char)), names)
+
+  long_query = Query("a".repeat(1000))
+  time("every cell matches", long_query, ["a".repeat(1_000_000)])
+  time("a long text that doesn't match", long_query, ["b".repeat(100_000_000)])
+}
