@@ -3,7 +3,7 @@
 pub module
 
 import unicode
-import ./alignment
+import ./alignment { Candidate }
 
 // A score, where higher is better, and the positions of the characters to highlight.
 pub type Alignment = alignment.Alignment
@@ -50,7 +50,8 @@ pub fn Query.matches(self, text: Str) -> Bool {
 pub fn Query.align(self, text: Str) -> Alignment? {
   if not @matches(text) { return none }
   characters = text.char_list()
-  alignment.best(@keys, characters.map(character => @case_rule.key(character)), characters)
+  keys = characters.map(character => @case_rule.key(character))
+  Candidate { query: @keys, keys, text: characters }.best()
 }
 
 // An item that matched. It's borrowed from the caller's list, where it's at `index`. The positions

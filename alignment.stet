@@ -4,7 +4,14 @@
 // the answer off from the first. A row's columns count the characters that have been skipped so
 // far, so the cell for `letter` and `skipped` is about the text's position `letter + skipped`.
 
-import ./scoring { bonus_after_gap, gap_penalty, run_bonus, skip_penalty, whole_text_bonus }
+import ./scoring { earned, end_of, fits, score_of, spells, word_bonus_at }
+import ./scoring { gap_penalty, run_bonus, skip_penalty, whole_text_bonus, word_bonus }
+import ./words
+
+part proofs/alignment
+
+// `keys` is the text under the case rule, and the query is under it too.
+pub data Candidate { query: [Char], keys: [Char], text: [Char] } where keys.size == text.size
 
 // The positions count characters from 0, and not bytes. There's one for each of the query's.
 pub data Alignment { score: Int, positions: List<Size> }
@@ -13,59 +20,112 @@ pub data Alignment { score: Int, positions: List<Size> }
 // character that's worth taking after a gap is worth taking in a run too.
 type Choice = skip | only_in_run | always
 
-// Returns none if the query isn't a subsequence of `keys`, which is the text under the case rule.
-// If several alignments are best, it returns the one whose positions come first.
-pub fn best(query: [Char], keys: [Char], text: [Char]) -> Alignment? {
-  require keys.size == text.size
+// Returns none if the query isn't a subsequence of the keys. If several alignments are best, it
+// returns the one whose positions come first.
+pub fn Candidate.best(self) -> Alignment? {
+  claim (result is not none) == fits(@query, @keys, 0, 0)
+  claim if result is some(best) {
+    spells(@query, @keys, best.positions) and best.score == score_of(@text, best.positions)
+  }
 
-  if query.is_empty() { return Alignment { score: 0, positions: [] } }
-  if query.size > keys.size { return none }
+  claim every other: List<Size> {
+    if spells(@query, @keys, other) {
+      result is some(best) and score_of(@text, other) <= best.score
+    }
+  }
 
-  width = keys.size - query.size + 1
-  var choices = List.filled(query.size * width, Choice.skip)
+  prove every other: List<Size> {
+    if spells(@query, @keys, other) {
+      fits(@query, @keys, 0, 0) and earned(@text, other) <= @most(0, 0, false)
+    }
+  } by {
+    none_earns_more(self, other, other.size)
+  }
+
+  if @query.is_empty() { return Alignment { score: 0, positions: [] } }
+  if @query.size > @keys.size { return none }
+
+  width = @keys.size - @query.size + 1
+  var choices = List.filled(@query.size * width, Choice.skip)
   var scores = List.filled(width, 0)
 
   // A row stops at the last character that leaves room for the letters after it. So each of its
   // cells leads to an alignment, and no score has to stand for "impossible".
   var columns = width
-  for letter in reverse 0..query.size {
-    columns = 1 + try keys[letter..letter + columns].find_last_where(key => key == query[letter])
+  for letter in reverse 0..@query.size {
+    invariant 0 < columns <= width and scores.size == width and choices.size == @query.size * width
+    invariant @row_ends(letter, columns)
+    invariant every skipped in 0..columns {
+      scores[skipped] == @most(letter, letter + skipped, false)
+    }
+
+    invariant @has_rows(choices, width, letter)
+
+    spec earlier = choices
+    columns = try @row_size(letter, columns)
     row = letter * width
-    fill_row(query, keys, text, letter, edit scores[..columns], edit choices[row..row + columns])
+    @fill_row(letter, edit scores[..columns], edit choices[row..row + columns])
+    proof adds_row(self, earlier, choices, width, letter, columns)
   }
 
-  bonus = if query.size == keys.size { whole_text_bonus } else { 0 }
-  Alignment { score: scores[0] + bonus, positions: chosen_positions(choices, query.size, width) }
+  bonus = if @query.size == @keys.size { whole_text_bonus } else { 0 }
+  Alignment { score: scores[0] + bonus, positions: @chosen_positions(choices, width) }
+}
+
+// How many cells this letter's row has, given how many the next letter's has.
+fn Candidate.row_size(self, letter: Size, next_size: Size) -> Size? {
+  require letter < @query.size, letter + next_size <= @keys.size
+  proved require @row_ends(letter + 1, next_size)
+  claim if result is some(size) {
+    0 < size <= next_size and @keys[letter + size - 1] == @query[letter] and @row_ends(letter, size)
+  } else {
+    not fits(@query, @keys, 0, 0)
+  }
+
+  last = @keys[letter..letter + next_size].find_last_where(key => key == @query[letter])
+  proof ends_at_last_match(self, letter, next_size, (last else -1) + 1)
+  proof later_letters_fit(@query, @keys, letter)
+  (try last) + 1
 }
 
 // A score is the most that the rest of the query can earn from a cell, if no gap is open there.
 // `scores` comes in with those of the next letter's row, and leaves with this one's.
-fn fill_row(
-  query: [Char],
-  keys: [Char],
-  text: [Char],
-  letter: Size,
-  edit scores: [Int],
-  edit choices: [Choice],
-) {
-  require letter < query.size, keys.size == text.size
-  require 0 < scores.size == choices.size, letter + scores.size <= keys.size
+fn Candidate.fill_row(self, letter: Size, edit scores: [Int], edit choices: [Choice]) {
+  require letter < @query.size, 0 < scores.size == choices.size, letter + scores.size <= @keys.size
+  proved require @row_ends(letter, scores.size)
+  proved require every skipped, score in scores {
+    fits(@query, @keys, letter + 1, letter + skipped + 1)
+      and score == @most(letter + 1, letter + skipped + 1, false)
+  }
+
+  claim every skipped, score in scores { score == @most(letter, letter + skipped, false) }
+  claim every skipped, choice in choices { choice == @best_choice(letter, letter + skipped) }
 
   // The last cell's character matches, and can't be skipped.
   last = scores.size - 1
-  var in_gap = scores[last] + bonus_after_gap(text, letter + last)  // The score if a gap is open.
+  var in_gap = scores[last] + @bonus_after_gap(letter + last)  // The score if a gap is open.
   scores[last] += run_bonus
   choices[last] = :always
 
   for skipped in reverse 0..last {
+    invariant in_gap == @most(letter, letter + skipped, true)
+    invariant every column in 0..skipped { scores[column] == (old scores)[column] }
+    invariant every column in skipped..scores.size {
+      scores[column] == @most(letter, letter + column, false)
+    }
+
+    invariant every column in skipped..scores.size {
+      choices[column] == @best_choice(letter, letter + column)
+    }
+
     position = letter + skipped
     rest = scores[skipped]
-    in_gap -= skip_penalty(letter)
+    if letter > 0 { in_gap -= skip_penalty }
     var score = in_gap - gap_penalty, choice = Choice.skip
 
-    if keys[position] == query[letter] and rest + run_bonus >= score {
+    if @keys[position] == @query[letter] and rest + run_bonus >= score {
       score = rest + run_bonus
-      ending_gap = rest + bonus_after_gap(text, position)
+      ending_gap = rest + @bonus_after_gap(position)
       choice = if ending_gap >= in_gap { :always } else { :only_in_run }
       in_gap = max(in_gap, ending_gap)
     }
@@ -75,15 +135,34 @@ fn fill_row(
   }
 }
 
+fn Candidate.bonus_after_gap(self, position: Size) -> Int {
+  require position < @text.size
+  claim result == word_bonus_at(@text, position)
+
+  if words.starts_word(@text, position) { word_bonus } else { 0 }
+}
+
 // Follows the table's choices from its first cell.
-fn chosen_positions(choices: [Choice], letters: Size, width: Size) -> List<Size> {
+fn Candidate.chosen_positions(self, choices: [Choice], width: Size) -> List<Size> {
+  require choices.size == @query.size * width
+  proved require @has_rows(choices, width, 0) and fits(@query, @keys, 0, 0)
+  claim spells(@query, @keys, result) and earned(@text, result) == @most(0, 0, false)
+
   var positions = List<Size>(), skipped = 0
-  for letter in 0..letters {
+  for letter in 0..@query.size {
+    invariant skipped >= 0 and end_of(positions) == letter + skipped
+    invariant spells(@query[..letter], @keys, positions)
+      and fits(@query, @keys, letter, letter + skipped)
+    invariant earned(@text, positions) + @most(letter, letter + skipped, false)
+      == @most(0, 0, false)
+
     row = choices[letter * width..letter * width + width]
+    spec start = skipped
     if row[skipped] == :skip {
       skipped += row[skipped..].find(:always) else panic("a row's last cell is always taken")
     }
 
+    proof takes_best(self, row, letter, start, skipped)
     positions.push(letter + skipped)
   }
 

@@ -1,5 +1,4 @@
-// What an alignment is worth. Each highlighted character earns one of the first two bonuses at
-// most.
+// What an alignment is, and what it's worth. The package's claims are stated in these terms.
 
 import ./words
 
@@ -15,15 +14,54 @@ pub const whole_text_bonus = 8
 // For each gap before a highlighted character, whatever its length.
 pub const gap_penalty = 4
 
-// What the character at this position earns if it's highlighted after a gap.
-pub fn bonus_after_gap(text: [Char], position: Size) -> Int {
-  require position < text.size
+// For each character in a gap. Those before the first highlighted one are free, so that a file's
+// name isn't marked down for the length of its folder's.
+pub const skip_penalty = 1
 
-  if words.starts_word(text, position) { word_bonus } else { 0 }
+// Whether the query from `letter` on is a subsequence of the keys from `at` on.
+pub spec fn fits(query: [Char], keys: [Char], letter: Int, at: Int) -> Bool {
+  decreases keys.size - at
+  claim if result and 0 <= letter < query.size { query.size - letter <= keys.size - at }
+
+  if letter >= query.size { return true }
+  if letter < 0 or not (0 <= at < keys.size) { return false }
+  fits(query, keys, letter, at + 1)
+    or (keys[at] == query[letter] and fits(query, keys, letter + 1, at + 1))
 }
 
-// What each character costs in the gap before this letter of the query. The first gap's are free,
-// so that a file's name isn't marked down for the length of its folder's.
-pub fn skip_penalty(letter: Int) -> Int {
-  if letter == 0 { 0 } else { 1 }
+// Whether the positions rise, and pick out the query from the keys.
+pub spec fn spells(query: [Char], keys: [Char], positions: [Size]) -> Bool {
+  positions.size == query.size and every letter, position in positions {
+    position < keys.size
+      and keys[position] == query[letter]
+      and (letter == 0 or positions[letter - 1] < position)
+  }
+}
+
+// The score for highlighting these positions of the text.
+pub spec fn score_of(text: [Char], positions: [Size]) -> Int {
+  earned(text, positions) + if 0 < positions.size == text.size { whole_text_bonus } else { 0 }
+}
+
+// What the characters earn one by one, less what their gaps cost.
+pub spec fn earned(text: [Char], positions: [Size]) -> Int {
+  position = positions.last() else return 0
+  earlier = positions[..positions.size - 1]
+  gap = position - end_of(earlier)
+  if gap == 0 { return earned(text, earlier) + run_bonus }
+  penalty = gap_penalty + if earlier.size == 0 { 0 } else { gap * skip_penalty }
+  earned(text, earlier) + word_bonus_at(text, position) - penalty
+}
+
+// The position just after the last of these.
+pub spec fn end_of(positions: [Size]) -> Int { (positions.last() else -1) + 1 }
+
+pub spec fn word_bonus_at(text: [Char], position: Int) -> Int {
+  opaque
+
+  claim 0 <= result <= word_bonus
+
+  // No text in a running program is over this size.
+  is_inside = 0 <= position < text.size <= 1 << 48
+  if is_inside and words.starts_word(text, position) { word_bonus } else { 0 }
 }

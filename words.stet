@@ -29,6 +29,8 @@ table kind_in(category: unicode.Category) -> Kind {
 // Whether the character at this position begins a word.
 pub fn starts_word(text: [Char], position: Size) -> Bool {
   require position < text.size
+  claim never panics
+  claim terminates
 
   match kind_of(text[position]) {
     :small => kind_before(text, position) is :digit | :separator
