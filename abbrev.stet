@@ -4,6 +4,7 @@ pub module
 
 import unicode
 import ./alignment { Candidate }
+import ./scoring { fits, score_of, spells }
 
 // A score, where higher is better, and the positions of the characters to highlight.
 pub type Alignment = alignment.Alignment
@@ -23,19 +24,36 @@ fn CaseRule.key(self, character: Char) -> Char {
   }
 }
 
+fn CaseRule.keys(self, characters: [Char]) -> List<Char> {
+  characters.map(character => @key(character))
+}
+
 // What someone has typed, ready to be tried on any number of texts.
 pub type Query { keys: List<Char>, case_rule: CaseRule }
 
 pub fn Query.new(typed: Str, take case_rule: CaseRule = :ignore_ascii) -> Query {
-  Query { keys: typed.char_list().map(character => case_rule.key(character)), case_rule }
+  claim result.keys == case_rule.keys(typed.char_list()) and identical(result.case_rule, case_rule)
+
+  Query { keys: case_rule.keys(typed.char_list()), case_rule }
 }
 
 // Whether the text has the query's characters in order. It reads the text once, and doesn't
 // allocate.
 pub fn Query.matches(self, text: Str) -> Bool {
+  spec keys = @case_rule.keys(text.char_list())
+  claim result == fits(@keys, keys, 0, 0)
+
   if @keys.is_empty() { return true }
   var found = 0
+  spec var at = 0
   for character in text.chars {
+    invariant 0 <= found < @keys.size
+      and 0 <= at <= keys.size
+      and _rest.chars.remaining() == text.char_list()[at..]
+    invariant fits(@keys, keys, found, at) == fits(@keys, keys, 0, 0)
+
+    proof alignment.next_letter_fits(@keys, keys, found, at)
+    spec at += 1
     if @case_rule.key(character) == @keys[found] {
       found += 1
       if found == @keys.size { return true }
@@ -48,10 +66,28 @@ pub fn Query.matches(self, text: Str) -> Bool {
 // Returns the highest-scoring way to spell the query with the text's characters, or none if the
 // text doesn't match. A match takes time and memory in proportion to its length times the query's.
 pub fn Query.align(self, text: Str) -> Alignment? {
+  spec keys = @case_rule.keys(text.char_list())
+
+  claim (result is not none) == @matches(text)
+  claim if result is some(best) {
+    spells(@keys, keys, best.positions) and best.score == score_of(text.char_list(), best.positions)
+  }
+
+  claim every other: List<Size> {
+    if spells(@keys, keys, other) {
+      result is some(best) and score_of(text.char_list(), other) <= best.score
+    }
+  }
+
+  prove every other: List<Size> {
+    if spells(@keys, keys, other) { fits(@keys, keys, 0, 0) }
+  } by {
+    alignment.rest_fits(@keys, keys, other, 0)
+  }
+
   if not @matches(text) { return none }
   characters = text.char_list()
-  keys = characters.map(character => @case_rule.key(character))
-  Candidate { query: @keys, keys, text: characters }.best()
+  Candidate { query: @keys, keys: @case_rule.keys(characters), text: characters }.best()
 }
 
 // An item that matched. It's borrowed from the caller's list, where it's at `index`. The positions

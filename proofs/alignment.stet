@@ -161,20 +161,15 @@ proof fn gap_is_no_better(candidate: Candidate, letter: Int, start: Int, end: In
   if start < end { gap_is_no_better(candidate, letter, start + 1, end) }
 }
 
-proof fn rest_fits(candidate: Candidate, positions: [Size], letter: Int) {
-  require spells(candidate.query, candidate.keys, positions), 0 <= letter <= positions.size
+// After any alignment's first letters, the others fit.
+pub proof fn rest_fits(query: [Char], keys: [Char], positions: [Size], letter: Int) {
+  require spells(query, keys, positions), 0 <= letter <= positions.size
   decreases positions.size - letter
-  claim fits(candidate.query, candidate.keys, letter, end_of(positions[..letter]))
+  claim fits(query, keys, letter, end_of(positions[..letter]))
 
   if letter < positions.size {
-    rest_fits(candidate, positions, letter + 1)
-    fits_earlier(
-      candidate.query,
-      candidate.keys,
-      letter,
-      end_of(positions[..letter]),
-      positions[letter],
-    )
+    rest_fits(query, keys, positions, letter + 1)
+    fits_earlier(query, keys, letter, end_of(positions[..letter]), positions[letter])
   }
 }
 
@@ -187,7 +182,7 @@ proof fn none_earns_more(candidate: Candidate, positions: [Size], letters: Int) 
       + candidate.most(letters, end_of(positions[..letters]), false)
     <= candidate.most(0, 0, false)
 
-  rest_fits(candidate, positions, letters)
+  rest_fits(candidate.query, candidate.keys, positions, letters)
   if letters > 0 {
     letter = letters - 1
     start = end_of(positions[..letter])
