@@ -99,14 +99,79 @@ pub data Match<Item> { item: read Item, index: Size, score: Int, positions: List
 pub fn Query.rank<Item>(self, items: [Item], text_of: fn(Item) -> Text) -> List<Match<Item>> {
   from items
 
+  // Each result is one of the items, with its best alignment.
+  claim every found in result { @is_match_in(items, text_of, found) }
+
+  // No item that matches is left out.
+  claim every index, item in items {
+    if @matches(text_of(item)) {
+      any found in result { found.index == index }
+    }
+  }
+
+  // Better scores come first, and ties keep their order. So no item is listed twice.
+  claim every later in 0..result.size {
+    every earlier in 0..later {
+      result[earlier].score > result[later].score
+        or (result[earlier].score == result[later].score
+          and result[earlier].index < result[later].index)
+    }
+  }
+
+  claim if @keys.is_empty() {
+    result.size == items.size and every place, found in result { found.index == place }
+  }
+
   var matches = List<Match<Item>>()
   for index, item in items {
+    invariant every found in matches { found.index < index and @is_match_in(items, text_of, found) }
+    invariant every seen in 0..index {
+      if @matches(text_of(items[seen])) {
+        any found in matches { found.index == seen }
+      }
+    }
+
+    invariant every later in 0..matches.size {
+      every earlier in 0..later { matches[earlier].index < matches[later].index }
+    }
+
+    invariant if @keys.is_empty() {
+      matches.size == index
+        and every place, found in matches { found.index == place and found.score == 0 }
+    }
+
     Alignment { score, positions } = @align(text_of(item)) else continue
     matches.push(Match { item, index, score, positions })
   }
 
-  matches.sort_by_int(found => -found.score)
+  spec unsorted = matches
+  matches.sort_with((a, b) => a.score > b.score)
+  prove every later in 0..matches.size {
+    every earlier in 0..later { matches[earlier].score >= matches[later].score }
+  }
+
+  prove every later in 0..matches.size {
+    every earlier in 0..later {
+      if matches[earlier].score == matches[later].score {
+        matches[earlier].index < matches[later].index
+      }
+    }
+  }
+
   matches
+}
+
+spec fn Query.is_match_in<Item>(
+  self,
+  items: [Item],
+  text_of: fn(Item) -> Text,
+  found: Match<Item>,
+) -> Bool {
+  found.index < items.size
+    and identical(found.item, items[found.index])
+    and @align(text_of(items[found.index])) is some(best)
+    and best.score == found.score
+    and best.positions == found.positions
 }
 
 // A stretch of a text that's drawn in one style.
