@@ -6,6 +6,8 @@ import unicode
 import ./alignment { Candidate }
 import ./scoring { fits, score_of, spells }
 
+part proofs/abbrev
+
 // A score, where higher is better, and the positions of the characters to highlight.
 pub type Alignment = alignment.Alignment
 

@@ -1,0 +1,65 @@
+// Checks the weights against the harm that they could do, whatever they're changed to.
+
+part of abbrev
+
+// Typing an item's whole text has to put it before any item whose text is longer. Otherwise there
+// might be nothing that one could type to bring it to the top.
+pub proof fn whole_text_wins(name: Str, longer: Str, case_rule: CaseRule) {
+  require 0 < name.char_list().size < longer.char_list().size
+
+  spec query = Query(name, case_rule)
+  claim query.matches(name)
+  claim if query.align(name) is some(own) and query.align(longer) is some(other) {
+    other.score < own.score
+  }
+
+  fits_itself(query.keys, 0)
+  prove identical(query.case_rule, case_rule)
+  prove query.keys == query.case_rule.keys(name.char_list())
+  if query.align(name) is some(own) {
+    fills_every_place(own.positions, own.positions.size)
+    one_run_earns_full_marks(name.char_list(), own.positions)
+  }
+
+  if query.align(longer) is some(other) {
+    earns_at_most_full_marks(longer.char_list(), other.positions)
+  }
+}
+
+spec fn rises(positions: [Size]) -> Bool {
+  every at in 1..positions.size { positions[at - 1] < positions[at] }
+}
+
+proof fn fits_itself(keys: [Char], at: Int) {
+  require 0 <= at
+  decreases keys.size - at
+  claim fits(keys, keys, at, at)
+
+  if at < keys.size { fits_itself(keys, at + 1) }
+}
+
+proof fn fills_every_place(positions: [Size], count: Int) {
+  require rises(positions), 0 <= count <= positions.size, count == 0 or positions[count - 1] < count
+  decreases count
+  claim every at in 0..count { positions[at] == at }
+
+  if count > 0 { fills_every_place(positions, count - 1) }
+}
+
+proof fn one_run_earns_full_marks(text: [Char], positions: [Size]) {
+  require every at, position in positions { position == at }
+  claim scoring.earned(text, positions) == positions.size * scoring.run_bonus
+
+  if positions.size > 0 {
+    one_run_earns_full_marks(text, positions[..positions.size - 1])
+  }
+}
+
+proof fn earns_at_most_full_marks(text: [Char], positions: [Size]) {
+  require rises(positions)
+  claim scoring.earned(text, positions) <= positions.size * scoring.run_bonus
+
+  if positions.size > 0 {
+    earns_at_most_full_marks(text, positions[..positions.size - 1])
+  }
+}
