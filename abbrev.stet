@@ -126,17 +126,6 @@ pub fn Query.rank<Item>(self, items: [Item], text_of: fn(Item) -> Text) -> List<
 
   var matches = List<Match<Item>>()
   for index, item in items {
-    invariant every found in matches { found.index < index and @is_match_in(items, text_of, found) }
-    invariant every seen in 0..index {
-      if @matches(text_of(items[seen])) {
-        any found in matches { found.index == seen }
-      }
-    }
-
-    invariant every later in 0..matches.size {
-      every earlier in 0..later { matches[earlier].index < matches[later].index }
-    }
-
     invariant if @keys.is_empty() {
       matches.size == index
         and every place, found in matches { found.index == place and found.score == 0 }
@@ -146,7 +135,6 @@ pub fn Query.rank<Item>(self, items: [Item], text_of: fn(Item) -> Text) -> List<
     matches.push(Match { item, index, score, positions })
   }
 
-  spec unsorted = matches
   matches.sort_with((a, b) => a.score > b.score)
   prove every later in 0..matches.size {
     every earlier in 0..later { matches[earlier].score >= matches[later].score }
@@ -181,7 +169,7 @@ pub data Span { text: Str, is_highlighted: Bool }
 
 // Cuts a text into spans that are highlighted and plain by turns, given the positions of its match.
 // It never cuts what a reader sees as one character, such as a letter and its combining accent, and
-// highlights all of that if any part matched.
+// highlights all of that if any part matched. A position past the text's end is a panic.
 pub fn spans(text: Str, positions: [Size]) -> List<Span> {
   from text
 

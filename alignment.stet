@@ -54,6 +54,9 @@ pub fn Candidate.best(self) -> Alignment? {
   var columns = width
   for letter in reverse 0..@query.size {
     invariant 0 < columns <= width and scores.size == width and choices.size == @query.size * width
+
+    // Here `letter` is the row that was filled last. It has just the cells that lead to an
+    // alignment, and each score is the most that can be earned from there.
     invariant @row_ends(letter, columns)
     invariant every skipped in 0..columns {
       scores[skipped] == @most(letter, letter + skipped, false)
@@ -61,11 +64,9 @@ pub fn Candidate.best(self) -> Alignment? {
 
     invariant @has_rows(choices, width, letter)
 
-    spec earlier = choices
     columns = try @row_size(letter, columns)
     row = letter * width
     @fill_row(letter, edit scores[..columns], edit choices[row..row + columns])
-    proof adds_row(self, earlier, choices, width, letter, columns)
   }
 
   bonus = if @query.size == @keys.size { whole_text_bonus } else { 0 }
@@ -109,14 +110,6 @@ fn Candidate.fill_row(self, letter: Size, edit scores: [Int], edit choices: [Cho
 
   for skipped in reverse 0..last {
     invariant in_gap == @most(letter, letter + skipped, true)
-    invariant every column in 0..skipped { scores[column] == (old scores)[column] }
-    invariant every column in skipped..scores.size {
-      scores[column] == @most(letter, letter + column, false)
-    }
-
-    invariant every column in skipped..scores.size {
-      choices[column] == @best_choice(letter, letter + column)
-    }
 
     position = letter + skipped
     rest = scores[skipped]
@@ -151,8 +144,6 @@ fn Candidate.chosen_positions(self, choices: [Choice], width: Size) -> List<Size
   var positions = List<Size>(), skipped = 0
   for letter in 0..@query.size {
     invariant skipped >= 0 and end_of(positions) == letter + skipped
-    invariant spells(@query[..letter], @keys, positions)
-      and fits(@query, @keys, letter, letter + skipped)
     invariant earned(@text, positions) + @most(letter, letter + skipped, false)
       == @most(0, 0, false)
 

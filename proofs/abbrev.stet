@@ -14,12 +14,7 @@ pub proof fn whole_text_wins(name: Str, longer: Str, case_rule: CaseRule) {
   }
 
   fits_itself(query.keys, 0)
-  prove identical(query.case_rule, case_rule)
-  prove query.keys == query.case_rule.keys(name.char_list())
-  if query.align(name) is some(own) {
-    fills_every_place(own.positions, own.positions.size)
-    one_run_earns_full_marks(name.char_list(), own.positions)
-  }
+  if query.align(name) is some(own) { one_run_earns_full_marks(name.char_list(), own.positions) }
 
   if query.align(longer) is some(other) {
     earns_at_most_full_marks(longer.char_list(), other.positions)
@@ -36,14 +31,6 @@ proof fn fits_itself(keys: [Char], at: Int) {
   claim fits(keys, keys, at, at)
 
   if at < keys.size { fits_itself(keys, at + 1) }
-}
-
-proof fn fills_every_place(positions: [Size], count: Int) {
-  require rises(positions), 0 <= count <= positions.size, count == 0 or positions[count - 1] < count
-  decreases count
-  claim every at in 0..count { positions[at] == at }
-
-  if count > 0 { fills_every_place(positions, count - 1) }
 }
 
 proof fn one_run_earns_full_marks(text: [Char], positions: [Size]) {

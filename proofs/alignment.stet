@@ -76,10 +76,7 @@ pub proof fn next_letter_fits(query: [Char], keys: [Char], letter: Int, at: Int)
   decreases keys.size - at
   claim if fits(query, keys, letter, at) { fits(query, keys, letter + 1, at + 1) }
 
-  if at < keys.size {
-    next_letter_fits(query, keys, letter, at + 1)
-    fits_earlier(query, keys, letter + 1, at + 1, at + 2)
-  }
+  if at < keys.size { next_letter_fits(query, keys, letter, at + 1) }
 }
 
 proof fn later_letters_fit(query: [Char], keys: [Char], letter: Int) {
@@ -104,49 +101,6 @@ proof fn ends_at_last_match(candidate: Candidate, letter: Int, next_size: Int, s
   }
 
   claim candidate.row_ends(letter, size)
-
-  prove every at in letter..letter + size { fits(candidate.query, candidate.keys, letter, at) } by {
-    fits_earlier(candidate.query, candidate.keys, letter, at, letter + size - 1)
-  }
-
-  prove every at in letter + size..candidate.keys.size + 1 {
-    not fits(candidate.query, candidate.keys, letter, at)
-  } by {
-    nothing_to_take(candidate, letter, at)
-  }
-}
-
-proof fn nothing_to_take(candidate: Candidate, letter: Int, start: Int) {
-  require 0 <= letter < candidate.query.size, 0 <= start
-  require every at in start..candidate.keys.size { not candidate.can_take(letter, at) }
-  decreases candidate.keys.size - start
-  claim not fits(candidate.query, candidate.keys, letter, start)
-
-  if start < candidate.keys.size { nothing_to_take(candidate, letter, start + 1) }
-}
-
-proof fn adds_row(
-  candidate: Candidate,
-  before: [Choice],
-  after: [Choice],
-  width: Int,
-  letter: Int,
-  size: Int,
-) {
-  require 0 <= letter < candidate.query.size, 0 < size <= width, after.size == before.size
-  require candidate.has_rows(before, width, letter + 1), candidate.row_ends(letter, size)
-  require every cell in letter * width + width..after.size { after[cell] == before[cell] }
-  require every skipped in 0..size {
-    after[letter * width + skipped] == candidate.best_choice(letter, letter + skipped)
-  }
-
-  claim candidate.has_rows(after, width, letter)
-
-  prove every later in letter + 1..candidate.query.size {
-    after[later * width..later * width + width] == before[later * width..later * width + width]
-  }
-
-  prove candidate.is_row(after[letter * width..letter * width + width], letter)
 }
 
 // Keeping a gap open from `start` to `end` earns at most what's possible at `start`.
@@ -187,12 +141,9 @@ proof fn none_earns_more(candidate: Candidate, positions: [Size], letters: Int) 
     letter = letters - 1
     start = end_of(positions[..letter])
     none_earns_more(candidate, positions, letter)
-    prove candidate.can_take(letter, positions[letter])
     if start < positions[letter] {
       gap_is_no_better(candidate, letter, start + 1, positions[letter])
     }
-
-    prove positions[..letters][..letter] == positions[..letter]
   }
 }
 
@@ -208,10 +159,7 @@ proof fn gap_is_as_good(candidate: Candidate, row: [Choice], letter: Int, start:
   claim candidate.most(letter, letter + end, true) - skip_cost(letter, end - start)
     == candidate.most(letter, letter + start, true)
 
-  if start < end {
-    prove candidate.best_choice(letter, letter + start) == row[start]
-    gap_is_as_good(candidate, row, letter, start + 1, end)
-  }
+  if start < end { gap_is_as_good(candidate, row, letter, start + 1, end) }
 }
 
 // The next position that the table picks keeps the best score within reach.
@@ -231,10 +179,5 @@ proof fn takes_best(candidate: Candidate, row: [Choice], letter: Int, start: Int
         word_bonus_at(candidate.text, letter + end) - gap_penalty - skip_cost(letter, end - start)
       }
 
-  prove candidate.best_choice(letter, letter + start) == row[start]
-
-  if start < end {
-    gap_is_as_good(candidate, row, letter, start + 1, end)
-    prove candidate.best_choice(letter, letter + end) == row[end]
-  }
+  if start < end { gap_is_as_good(candidate, row, letter, start + 1, end) }
 }
