@@ -169,15 +169,13 @@ pub data Span { text: Str, is_highlighted: Bool }
 
 // Cuts a text into spans that are highlighted and plain by turns, given the positions of its match.
 // It never cuts what a reader sees as one character, such as a letter and its combining accent, and
-// highlights all of that if any part matched. A position past the text's end is a panic.
+// highlights all of that if any part matched.
 pub fn spans(text: Str, positions: [Size]) -> List<Span> {
   from text
+  require positions.is_empty() or (positions.max() is some(last) and last < text.char_count())
 
   var is_matched = List.filled(text.char_count(), false)
-  for position in positions {
-    if position >= is_matched.size { panic("these positions are from another text") }
-    is_matched[position] = true
-  }
+  for position in positions { is_matched[position] = true }
 
   var output = List<Span>(), position = 0, start = 0, end = 0
   for grapheme in unicode.graphemes(text) {
