@@ -13,6 +13,7 @@
    more.
 4. Better scores come first, and items that tie stay in the order that I gave them.
 5. If I've typed nothing, I get every item, in the order that I gave them.
-6. If I type an item's whole text, no longer item comes before it.
+6. If I've typed something, and it's an item's whole text, no longer item comes before that one.
+   An item whose text is empty gets no such place, since rule 5 applies.
 7. An item that doesn't match costs one scan of its text. One that does costs at most its length
    times the query's.

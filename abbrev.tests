@@ -86,6 +86,11 @@ test "an empty query returns everything as given" (names: List<Text>) {
   expect ranked("", ["b", "", "a", "b"]) == ["b", "", "a", "b"]
 }
 
+test "an empty query doesn't put an empty text first" {
+  matches = Query("").rank(["Tea", ""], name => name)
+  expect matches.map(found => (found.index, found.score)) == [(0, 0), (1, 0)]
+}
+
 test "ties keep their order in a long list" {
   names = List.filled_by(3000, n => if n % 3 == 0 { "a tea {9999 - n}" } else { "tea {9999 - n}" })
   expect ranked("tea", names)
