@@ -27,14 +27,38 @@ test "a number is a word of its own" { expect marked("utf16le 500ML") == "^utf^1
 
 test "an apostrophe doesn't end a word, but a quotation mark does" {
   expect marked("Ben's 90’s") == "^Ben's ^90’s"
+  expect marked("I'm") == "^I'm"
   expect marked("O'Brien") == "^O'^Brien"
   expect marked("'tis 'quoted'") == "'^tis '^quoted'"
+}
+
+test "a digit or a capital after an apostrophe starts a word" {
+  expect marked("5'10") == "^5'^10"
+  expect marked("BEN'S") == "^BEN'^S"
 }
 
 test "letters beyond ASCII follow the same rules" {
   expect marked("crème brûlée") == "^crème ^brûlée"
   expect marked("новыйФайл") == "^новый^Файл"
   expect marked("緑茶 抹茶") == "^緑茶 ^抹茶"
+}
+
+test "a modifier letter is part of its word" {
+  expect marked("コーヒー") == "^コーヒー"
+  expect marked("Hawaiʻi ʻokina") == "^Hawaiʻi ^ʻokina"
+}
+
+test "a title-case letter is a capital" { expect marked("noviǅep") == "^novi^ǅep" }
+
+test "a number needn't be written in decimal digits" {
+  expect marked("1½cups ½") == "^1½^cups ^½"
+  expect marked("LouisⅫ") == "^Louis^Ⅻ"
+  expect marked("tea٣٠٠g") == "^tea^٣٠٠^g"
+}
+
+test "a vowel sign or an enclosing mark doesn't break a word" {
+  expect marked("किताब घर") == "^किताब ^घर"
+  expect marked("a\u{20dd}b 1\u{20e3}2") == "^a\u{20dd}b ^1\u{20e3}2"
 }
 
 test "a combining mark belongs to the letter before it" {

@@ -4,19 +4,40 @@
 import abbrev { Alignment, CaseRule, Query }
 import unicode
 
-// There are so few that random queries often match, and in many ways.
-table Letter    | written: Str | is_capital: Bool | ascii_folded: Str | folded: Str {
-  small_a       | "a"          | false            | "a"               | "a"
-  capital_a     | "A"          | true             | "a"               | "a"
-  small_b       | "b"          | false            | "b"               | "b"
-  space         | " "          | false            | " "               | " "
-  small_acute   | "é"          | false            | "é"               | "é"
-  capital_acute | "É"          | true             | "É"               | "é"
+type Kind = capital | small | number | mark | apostrophe | other
+
+// There's one for each of Unicode's categories that words are made of, and a few that they aren't.
+table Letter     | written: Str | kind: Kind  | ascii_folded: Str | folded: Str {
+  small_a        | "a"          | :small      | "a"               | "a"
+  capital_a      | "A"          | :capital    | "a"               | "a"
+  small_b        | "b"          | :small      | "b"               | "b"
+  space          | " "          | :other      | " "               | " "
+  small_acute    | "é"          | :small      | "é"               | "é"
+  capital_acute  | "É"          | :capital    | "É"               | "é"
+  title_case     | "ǅ"          | :capital    | "ǅ"               | "ǆ"
+  modifier       | "ー"         | :small      | "ー"              | "ー"
+  caseless       | "茶"         | :small      | "茶"              | "茶"
+  five           | "5"          | :number     | "5"               | "5"
+  arabic_three   | "٣"          | :number     | "٣"               | "٣"
+  roman_twelve   | "Ⅻ"          | :number     | "Ⅻ"               | "ⅻ"
+  half           | "½"          | :number     | "½"               | "½"
+  accent         | "\u{301}"    | :mark       | "\u{301}"         | "\u{301}"
+  vowel_sign     | "\u{93e}"    | :mark       | "\u{93e}"         | "\u{93e}"
+  circle         | "\u{20dd}"   | :mark       | "\u{20dd}"        | "\u{20dd}"
+  straight_quote | "'"          | :apostrophe | "'"               | "'"
+  curly_quote    | "’"          | :apostrophe | "’"               | "’"
+  dash           | "—"          | :other      | "—"               | "—"
+  emoji          | "🍵"         | :other      | "🍵"              | "🍵"
 }
 
+// There are so few of these that random queries often match, and in many ways.
+type CommonLetter = Letter
+  where it is :small_a | :capital_a | :small_b | :space | :small_acute | :capital_acute
+
 type Rule = exact | ascii | folded
-type Typed = List<Letter> where it.size <= 4
-type Name = List<Letter> where it.size <= 14
+type Typed = List<CommonLetter> where it.size <= 4
+type Name = List<CommonLetter> where it.size <= 14
+type MixedName = List<Letter> where it.size <= 14
 
 fn written(letters: [Letter]) -> Text { letters.map(letter => letter.written).join("") }
 
@@ -55,11 +76,19 @@ fn all_spellings(typed: [Letter], name: [Letter], rule: Rule) -> List<List<Size>
   spellings
 }
 
+// The rules in README.md. Marks are dropped first, and beyond each end there's a space.
 fn starts_word(name: [Letter], at: Size) -> Bool {
-  if name[at] == :space { return false }
-  if at == 0 or name[at - 1] == :space { return true }
-  is_before_small = name.get(at + 1) is some(next) and next != :space and not next.is_capital
-  name[at].is_capital and (not name[at - 1].is_capital or is_before_small)
+  kinds = name.map(letter => letter.kind)
+  before = kinds[..at].filter(kind => kind != :mark).reversed() + [:other, :other]
+  after = kinds[at + 1..].filter(kind => kind != :mark) + [:other]
+  match (before[1], before[0], kinds[at], after[0]) {
+    (_, _, :mark | :apostrophe | :other, _) => false
+    (_, :number, :number, _) => false
+    (_, :capital | :small, :small, _) => false
+    (:capital | :small | :number, :apostrophe, :small, _) => false
+    (_, :capital, :capital, next) => next == :small
+    else => true
+  }
 }
 
 // The table of weights in README.md.
@@ -114,6 +143,27 @@ test "every short query and text agree with the model" {
 
 test "random ones agree under each case rule" (typed: Typed, name: Name, rule: Rule) {
   expect_agreement(typed, name, rule)
+}
+
+test "texts of every kind of character agree" (name: MixedName, picks: [u8; 4], rule: Rule) {
+  // What's typed comes from the name, or it would seldom match.
+  typed = picks.filter_map(pick => name.get(Int(pick) % 14))
+  for size in 0..=typed.size { expect_agreement(typed[..size], name, rule) }
+}
+
+// The leading space keeps each character from earning the bonus for beginning the text.
+fn expect_word_starts_agree(letters: [Letter], max_size: Int) {
+  for name in all_lists(letters, max_size) {
+    for letter in name { expect_agreement([letter], [Letter.space] + name, :exact) }
+  }
+}
+
+test "word starts agree wherever any three characters meet" {
+  expect_word_starts_agree(Letter.all, 3)
+}
+
+test "word starts agree across several marks and apostrophes" {
+  expect_word_starts_agree([:small_a, :capital_a, :five, :accent, :straight_quote, :dash], 5)
 }
 
 // A word start is only worth a gap of up to some 30 characters, which short texts never have.
