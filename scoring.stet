@@ -1,6 +1,6 @@
 // What an alignment is, and what it's worth. The package's claims are stated in these terms.
 
-import ./words
+import ./word_rules { is_word_start }
 
 // For a character that directly follows the previous highlighted one, or that begins the text.
 pub const run_bonus = 32
@@ -61,7 +61,5 @@ pub spec fn word_bonus_at(text: [Char], position: Int) -> Int {
 
   claim 0 <= result <= word_bonus
 
-  // No text in a running program is over this size.
-  is_inside = 0 <= position < text.size <= 1 << 48
-  if is_inside and words.starts_word(text, position) { word_bonus } else { 0 }
+  if is_word_start(text, position) { word_bonus } else { 0 }
 }

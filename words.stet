@@ -2,12 +2,19 @@
 // effect on it.
 
 import unicode
+import ./word_rules { is_word_start, without_marks }
 
 // `small` includes the letters of scripts that have no capitals. A `mark` is a combining character,
 // such as an accent, which belongs to the character before it.
 type Kind = capital | small | digit | mark | apostrophe | separator
 
 fn kind_of(character: Char) -> Kind {
+  claim (result == :capital) == word_rules.is_capital(character)
+  claim (result == :small) == word_rules.is_small(character)
+  claim (result == :digit) == word_rules.is_number(character)
+  claim (result == :mark) == word_rules.is_mark(character)
+  claim (result == :apostrophe) == word_rules.is_apostrophe(character)
+
   match character {
     'a'..='z' => :small
     'A'..='Z' => :capital
@@ -29,6 +36,7 @@ table kind_in(category: unicode.Category) -> Kind {
 // Whether the character at this position begins a word.
 pub fn starts_word(text: [Char], position: Size) -> Bool {
   require position < text.size
+  claim result == is_word_start(text, position)
   claim never panics
   claim terminates
 
@@ -55,11 +63,20 @@ fn kind_before(text: [Char], position: Size) -> Kind {
 // The kind of the next character, apart from marks.
 fn kind_after(text: [Char], position: Size) -> Kind {
   require position < text.size
+  claim result == kind_of(without_marks(text[position + 1..]).first() else ' ')
 
   next = text[position + 1..].first_where(is_base) else return :separator
   kind_of(next)
 }
 
-fn last_base(text: [Char]) -> Size? { text.find_last_where(is_base) }
+fn last_base(text: [Char]) -> Size? {
+  claim if result is some(last) {
+    last < text.size and without_marks(text) == without_marks(text[..last]) + [text[last]]
+  } else {
+    without_marks(text).is_empty()
+  }
+
+  text.find_last_where(is_base)
+}
 
 fn is_base(character: Char) -> Bool { kind_of(character) != :mark }

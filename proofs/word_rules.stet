@@ -1,0 +1,51 @@
+// Checks the rules for word starts against what a reader expects of them, whatever they're changed
+// to.
+
+part of word_rules
+
+pub proof fn only_letters_and_numbers_start_words(text: [Char], position: Size) {
+  require position < text.size
+  claim if is_word_start(text, position) { is_in_word(text[position]) }
+}
+
+// Otherwise typing a name's initials wouldn't favor it.
+pub proof fn each_initial_starts_a_word(text: [Char], position: Size) {
+  require position < text.size, position == 0 or text[position - 1] == ' '
+  claim if is_in_word(text[position]) { is_word_start(text, position) }
+}
+
+pub proof fn small_letters_continue_a_word(text: [Char], position: Size) {
+  require 0 < position < text.size, is_letter(text[position - 1])
+  claim if is_small(text[position]) { not is_word_start(text, position) }
+}
+
+// Adding an accent or a vowel sign anywhere neither breaks a word nor joins two.
+pub proof fn a_mark_changes_no_word(start: [Char], mark: Char, end: [Char], position: Size) {
+  require is_mark(mark), position < start.size + end.size
+
+  spec moved = if position < start.size { position } else { position + 1 }
+  spec marked = start + [mark] + end
+  spec plain = start + end
+  claim is_word_start(marked, moved) == is_word_start(plain, position)
+
+  prove marked[moved] == plain[position]
+  if position < start.size {
+    prove marked[..moved] == plain[..position]
+    prove marked[moved + 1..] == start[position + 1..] + [mark] + end
+    prove plain[position + 1..] == start[position + 1..] + end
+    mark_is_dropped(start[position + 1..], mark, end)
+  } else {
+    prove marked[moved + 1..] == plain[position + 1..]
+    prove marked[..moved] == start + [mark] + end[..position - start.size]
+    prove plain[..position] == start + end[..position - start.size]
+    mark_is_dropped(start, mark, end[..position - start.size])
+  }
+
+  prove without_marks(marked[..moved]) == without_marks(plain[..position])
+  prove without_marks(marked[moved + 1..]) == without_marks(plain[position + 1..])
+}
+
+proof fn mark_is_dropped(start: [Char], mark: Char, end: [Char]) {
+  require is_mark(mark)
+  claim without_marks(start + [mark] + end) == without_marks(start + end)
+}
