@@ -17,6 +17,18 @@ pub type CaseRule =
   | ignore_ascii            // A to Z also match a to z.
   | fold(fn(Char) -> Char)  // Two characters match if this function gives both the same result.
 
+spec fn CaseRule.equates(self, a: Char, b: Char) -> Bool {
+  match self {
+    :exact => a == b
+    :ignore_ascii => a == b or is_capital_of(a, b) or is_capital_of(b, a)
+    :fold(fold) => fold(a) == fold(b)
+  }
+}
+
+spec fn is_capital_of(capital: Char, small: Char) -> Bool {
+  capital is 'A'..='Z' and Int(small) - Int('a') == Int(capital) - Int('A')
+}
+
 // Two characters match if they have the same key.
 fn CaseRule.key(self, character: Char) -> Char {
   match self {
@@ -27,6 +39,9 @@ fn CaseRule.key(self, character: Char) -> Char {
 }
 
 fn CaseRule.keys(self, characters: [Char]) -> List<Char> {
+  claim result.size == characters.size
+  claim every position, key in result { key == @key(characters[position]) }
+
   characters.map(character => @key(character))
 }
 

@@ -1,9 +1,15 @@
-// Checks the weights against the harm that they could do, whatever they're changed to.
+// Rules that take more than one call to state.
 
 part of abbrev
 
+// The other claims compare keys. This says that doing so follows the case rule.
+pub proof fn keys_follow_the_case_rule(case_rule: CaseRule, a: Char, b: Char) {
+  claim (case_rule.key(a) == case_rule.key(b)) == case_rule.equates(a, b)
+}
+
 // Typing an item's whole text has to put it before any item whose text is longer. Otherwise there
-// might be nothing that one could type to bring it to the top.
+// might be nothing that one could type to bring it to the top. This checks the weights against that
+// harm, whatever they're changed to.
 pub proof fn whole_text_wins(name: Str, longer: Str, case_rule: CaseRule) {
   require 0 < name.char_list().size < longer.char_list().size
 
