@@ -4,7 +4,7 @@ pub module
 
 import unicode
 import ./alignment { Candidate }
-import ./scoring { fits, score_of, spells }
+import ./scoring { fits, is_no_later, score_of, spells }
 
 part proofs/abbrev
 
@@ -93,6 +93,15 @@ pub fn Query.align(self, text: Str) -> Alignment? {
   claim every other: List<Size> {
     if spells(@keys, keys, other) {
       result is some(best) and score_of(text.char_list(), other) <= best.score
+    }
+  }
+
+  // Of the alignments that score best, it's the earliest.
+  claim every other: List<Size> {
+    if spells(@keys, keys, other)
+        and result is some(best)
+        and score_of(text.char_list(), other) == best.score {
+      is_no_later(best.positions, other)
     }
   }
 

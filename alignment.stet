@@ -4,11 +4,11 @@
 // the answer off from the first. A row's columns count the characters that have been skipped so
 // far, so the cell for `letter` and `skipped` is about the text's position `letter + skipped`.
 
-import ./scoring { earned, end_of, fits, score_of, spells, word_bonus_at }
+import ./scoring { earned, end_of, fits, is_no_later, score_of, spells, word_bonus_at }
 import ./scoring { gap_penalty, run_bonus, skip_penalty, whole_text_bonus, word_bonus }
 import ./words
 
-part proofs/alignment
+part proofs/alignment, proofs/earliest
 
 // `keys` is the text under the case rule, and the query is under it too.
 pub data Candidate { query: [Char], keys: [Char], text: [Char] } where keys.size == text.size
@@ -31,6 +31,14 @@ pub fn Candidate.best(self) -> Alignment? {
   claim every other: List<Size> {
     if spells(@query, @keys, other) {
       result is some(best) and score_of(@text, other) <= best.score
+    }
+  }
+
+  claim every other: List<Size> {
+    if spells(@query, @keys, other)
+        and result is some(best)
+        and score_of(@text, other) == best.score {
+      is_no_later(best.positions, other)
     }
   }
 
@@ -140,12 +148,20 @@ fn Candidate.chosen_positions(self, choices: [Choice], width: Size) -> List<Size
   require choices.size == @query.size * width
   proved require @has_rows(choices, width, 0) and fits(@query, @keys, 0, 0)
   claim spells(@query, @keys, result) and earned(@text, result) == @most(0, 0, false)
+  claim every other: List<Size> {
+    if spells(@query, @keys, other) and earned(@text, other) == @most(0, 0, false) {
+      is_no_later(result, other)
+    }
+  } by {
+    first_steps_come_first(self, result, other)
+  }
 
   var positions = List<Size>(), skipped = 0
   for letter in 0..@query.size {
     invariant skipped >= 0 and end_of(positions) == letter + skipped
     invariant earned(@text, positions) + @most(letter, letter + skipped, false)
       == @most(0, 0, false)
+    invariant @takes_first_steps(positions)
 
     row = choices[letter * width..letter * width + width]
     spec start = skipped
@@ -154,6 +170,8 @@ fn Candidate.chosen_positions(self, choices: [Choice], width: Size) -> List<Size
     }
 
     proof takes_best(self, row, letter, start, skipped)
+    proof takes_first(self, row, letter, start, skipped)
+    proof one_more_first_step(self, positions, letter + skipped)
     positions.push(letter + skipped)
   }
 

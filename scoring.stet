@@ -38,6 +38,13 @@ pub spec fn spells(query: [Char], keys: [Char], positions: [Size]) -> Bool {
   }
 }
 
+// Whether `positions` has the lower one where the two first differ, if they do.
+pub spec fn is_no_later(positions: [Size], other: [Size]) -> Bool {
+  positions.size == other.size and every letter, position in positions {
+    if positions[..letter] == other[..letter] { position <= other[letter] }
+  }
+}
+
 // The score for highlighting these positions of the text.
 pub spec fn score_of(text: [Char], positions: [Size]) -> Int {
   earned(text, positions) + if 0 < positions.size == text.size { whole_text_bonus } else { 0 }
