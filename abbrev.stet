@@ -2,6 +2,11 @@
 
 pub module
 
+// A picker runs this on every keystroke. alignment.stet and words.stet repeat the first line, since
+// `stet add` otherwise tells a user that one of the guards is unproved.
+must not panic
+must terminate
+
 import unicode
 import ./alignment { Candidate }
 import ./scoring { fits, is_no_later, score_of, spells }
@@ -203,6 +208,10 @@ pub fn spans(text: Str, positions: [Size]) -> List<Span> {
 
   var output = List<Span>(), position = 0, start = 0, end = 0
   for grapheme in unicode.graphemes(text) {
+    invariant text.is_boundary(end) and _rest.rest == text[end..]
+    invariant position == text[..end].char_count()
+
+    proof counts_add_up(text, end, end + grapheme.size)
     next = position + grapheme.char_count()
     is_highlighted = is_matched[position..next].has(true)
     if output.last()?.is_highlighted == is_highlighted { _ = output.pop() } else { start = end }

@@ -4,6 +4,8 @@
 // the answer off from the first. A row's columns count the characters that have been skipped so
 // far, so the cell for `letter` and `skipped` is about the text's position `letter + skipped`.
 
+must not panic
+
 import ./scoring { earned, end_of, fits, is_no_later, score_of, spells, word_bonus_at }
 import ./scoring { gap_penalty, run_bonus, skip_penalty, whole_text_bonus, word_bonus }
 import ./words
@@ -54,7 +56,9 @@ pub fn Candidate.best(self) -> Alignment? {
   if @query.size > @keys.size { return none }
 
   width = @keys.size - @query.size + 1
-  var choices = List.filled(@query.size * width, Choice.skip)
+
+  // A size that saturates runs out of memory here, as does that of any table that's too large.
+  var choices = List.filled(@query.size.saturating_mul(width), Choice.skip)
   var scores = List.filled(width, 0)
 
   // A row stops at the last character that leaves room for the letters after it. So each of its
@@ -166,7 +170,8 @@ fn Candidate.chosen_positions(self, choices: [Choice], width: Size) -> List<Size
     row = choices[letter * width..letter * width + width]
     spec start = skipped
     if row[skipped] == :skip {
-      skipped += row[skipped..].find(:always) else panic("a row's last cell is always taken")
+      proof gap_ends(self, row, letter, skipped)
+      skipped += row[skipped..].find(:always) else never
     }
 
     proof takes_best(self, row, letter, start, skipped)

@@ -1,6 +1,8 @@
 // Decides where words start. It only looks at the text as it's written, so the case rule has no
 // effect on it.
 
+must not panic
+
 import unicode
 import ./word_rules { is_word_start, without_marks }
 

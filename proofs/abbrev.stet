@@ -56,3 +56,9 @@ proof fn earns_at_most_full_marks(text: [Char], positions: [Size]) {
     earns_at_most_full_marks(text, positions[..positions.size - 1])
   }
 }
+
+proof fn counts_add_up(text: [u8], start: Int, end: Int) {
+  require 0 <= start <= end <= text.size
+  claim text[..start].char_count() + text[start..end].char_count() == text[..end].char_count()
+  claim text[..end].char_count() <= text.char_count()
+}

@@ -19,6 +19,10 @@ spec fn skip_cost(letter: Int, count: Int) -> Int {
 spec fn Candidate.most(self, letter: Int, at: Int, is_in_gap: Bool) -> Int {
   decreases @keys.size - at
 
+  // This is why no score overflows.
+  spec left = max(@keys.size - at, 0)
+  claim -(gap_penalty + skip_penalty) * left <= result <= run_bonus * left
+
   if letter >= @query.size or at >= @keys.size { return 0 }
   taking = @most(letter + 1, at + 1, false)
     + if is_in_gap { word_bonus_at(@text, at) } else { run_bonus }
@@ -160,6 +164,22 @@ proof fn gap_is_as_good(candidate: Candidate, row: [Choice], letter: Int, start:
     == candidate.most(letter, letter + start, true)
 
   if start < end { gap_is_as_good(candidate, row, letter, start + 1, end) }
+}
+
+// A gap always ends, since the last cell that leaves room for the rest has to be taken.
+proof fn gap_ends(candidate: Candidate, row: [Choice], letter: Int, start: Int) {
+  require 0 <= letter < candidate.query.size,
+    row.size == candidate.keys.size - candidate.query.size + 1,
+    candidate.is_row(row, letter)
+  require 0 <= start, fits(candidate.query, candidate.keys, letter, letter + start)
+  decreases row.size - start
+  claim start < row.size and any end in start..row.size { row[end] == :always }
+
+  if fits(candidate.query, candidate.keys, letter, letter + start + 1) {
+    gap_ends(candidate, row, letter, start + 1)
+  } else {
+    prove row[start] == :always
+  }
 }
 
 // The next position that the table picks keeps the best score within reach.
