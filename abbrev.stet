@@ -95,6 +95,11 @@ pub fn Query.align(self, text: Str) -> Alignment? {
     spells(@keys, keys, best.positions) and best.score == score_of(text.char_list(), best.positions)
   }
 
+  // So the positions can be passed to `spans`.
+  claim if result is some(best) {
+    every position in best.positions { position < text.char_count() }
+  }
+
   claim every other: List<Size> {
     if spells(@keys, keys, other) {
       result is some(best) and score_of(text.char_list(), other) <= best.score
@@ -116,6 +121,7 @@ pub fn Query.align(self, text: Str) -> Alignment? {
     alignment.rest_fits(@keys, keys, other, 0)
   }
 
+  proof utf8_chars_size(text)
   if not @matches(text) { return none }
   characters = text.char_list()
   Candidate { query: @keys, keys: @case_rule.keys(characters), text: characters }.best()
@@ -132,6 +138,10 @@ pub fn Query.rank<Item>(self, items: [Item], text_of: fn(Item) -> Text) -> List<
 
   // Each result is one of the items, with its best alignment.
   claim every found in result { @is_match_in(items, text_of, found) }
+
+  claim every found in result {
+    every position in found.positions { position < text_of(found.item).char_count() }
+  }
 
   // No item that matches is left out.
   claim every index, item in items {

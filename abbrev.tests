@@ -141,6 +141,26 @@ test "a span keeps an accent with its letter" {
   expect bracketed("cre\u{300}me", [3]) == "cr[e\u{300}]me"
 }
 
+test "just the graphemes that hold a position are highlighted" {
+  // Each is one grapheme, whatever its neighbors.
+  graphemes: List<Text> = ["a", "e\u{301}", "🇳🇿", "b", "👩\u{200d}🍳", "\r\n"]
+  is_picked = List.filled_by(graphemes.size, _ => each(false, true))
+  pick_last = each(false, true)
+
+  var highlighted = List<Size>(), expected = "", start = 0
+  for at, grapheme in graphemes {
+    size = grapheme.char_count()
+    if is_picked[at] {
+      highlighted.push(if pick_last { start + size - 1 } else { start })
+    }
+
+    expected += if is_picked[at] { "[{grapheme}]" } else { grapheme }
+    start += size
+  }
+
+  expect bracketed(graphemes.join(""), highlighted) == expected.replace("][", "")
+}
+
 test "spans make up the text, and cover each position" (text: Text, picks: List<u8>) {
   highlighted = picks.map(pick => Size(pick)).filter(position => position < text.char_count())
   parts = spans(text, highlighted)
