@@ -10,21 +10,26 @@ pub proof fn keys_follow_the_case_rule(case_rule: CaseRule, a: Char, b: Char) {
 // Typing an item's whole text has to put it before any item whose text is longer. Otherwise there
 // might be nothing that one could type to bring it to the top. This checks the weights against that
 // harm, whatever they're changed to.
-pub proof fn whole_text_wins(name: Str, longer: Str, case_rule: CaseRule) {
+pub proof fn whole_text_wins(typed: Str, name: Str, longer: Str, case_rule: CaseRule) {
+  require typed.char_list().size == name.char_list().size
   require 0 < name.char_list().size < longer.char_list().size
 
-  spec query = Query(name, case_rule)
-  claim query.matches(name)
+  spec query = Query(typed, case_rule)
   claim if query.align(name) is some(own) and query.align(longer) is some(other) {
     other.score < own.score
   }
 
-  fits_itself(query.keys, 0)
   if query.align(name) is some(own) { one_run_earns_full_marks(name.char_list(), own.positions) }
 
   if query.align(longer) is some(other) {
     earns_at_most_full_marks(longer.char_list(), other.positions)
   }
+}
+
+pub proof fn a_text_matches_itself(name: Str, case_rule: CaseRule) {
+  claim Query(name, case_rule).matches(name)
+
+  fits_itself(Query(name, case_rule).keys, 0)
 }
 
 spec fn rises(positions: [Size]) -> Bool {

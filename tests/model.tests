@@ -179,6 +179,25 @@ test "long gaps are weighed against word starts as the model does" {
   }
 }
 
+// The proofs leave out a `text_of` with side effects, such as this one, which ignores its item.
+test "a ranking goes by the texts that it was handed" (
+  typed: Typed,
+  names: List<Name>,
+  rule: Rule,
+) {
+  query = query_for(typed, rule)
+  var asked = 0
+  matches = query.rank(List.filled(names.size, 0.5), _ => {
+    asked += 1
+    written(names[asked - 1])
+  })
+
+  expected = query.rank(names, name => written(name))
+  expect asked == names.size
+  expect matches.map(found => (found.index, found.score, found.positions))
+    == expected.map(found => (found.index, found.score, found.positions))
+}
+
 test "a ranking agrees with the model" (typed: Typed, names: List<Name>, rule: Rule) {
   // Each match goes after all the earlier ones that score at least as much.
   var expected = List<(Int, Alignment)>()

@@ -1,0 +1,71 @@
+// This file is only here for its proofs, and the package's users can't import it.
+//
+// Stet proves a generic function for each type and closure that it's given. The functions here
+// leave the closure open, so they prove `rank`'s claims for every `text_of` that has no side
+// effects. `rank` asks nothing of its items' type, so it can only pass an item to `text_of` and
+// borrow it.
+
+must not panic
+
+import ./abbrev { CaseRule, Match, Query }
+
+// What a picker does on each keystroke. These claims are in terms of what was typed.
+fn pick<Item>(
+  typed: Str,
+  case_rule: CaseRule,
+  items: [Item],
+  text_of: fn(Item) -> Text,
+) -> List<Match<Item>> {
+  from items
+
+  // If nothing is typed, every item is listed as given.
+  claim if typed.is_empty() {
+    result.size == items.size
+      and every place, found in result { identical(found.item, items[place]) }
+  }
+
+  // If what's typed is an item's whole text, under the case rule, no longer item is before it.
+  // An item that matches is spelled in full if it's as long as what's typed.
+  spec length = typed.char_list().size
+  claim every later in 0..result.size {
+    every earlier in 0..later {
+      if length > 0 and text_of(result[later].item).char_list().size == length {
+        text_of(result[earlier].item).char_list().size <= length
+      }
+    }
+  } by {
+    name = text_of(result[later].item)
+    other = text_of(result[earlier].item)
+    if length > 0 and name.char_list().size == length and other.char_list().size > length {
+      abbrev.whole_text_wins(typed, name, other, case_rule)
+    }
+  }
+
+  Query(typed, case_rule).rank(items, text_of)
+}
+
+// It can't be copied or compared, and it holds a float, a Map and a borrow.
+pub unique type Product { name: Text, price: F64, stock: Map<Text, Int>, aisle: Str }
+
+pub fn pick_products(
+  typed: Str,
+  case_rule: CaseRule,
+  items: [Product],
+  text_of: fn(Product) -> Text,
+) -> List<Match<Product>> {
+  from items
+
+  pick(typed, case_rule, items, text_of)
+}
+
+// Any list of items can be ranked by way of their indexes.
+pub fn pick_indexes(
+  typed: Str,
+  case_rule: CaseRule,
+  items: [Size],
+  text_of: fn(Size) -> Text,
+) -> List<Match<Size>> {
+  from items
+
+  pick(typed, case_rule, items, text_of)
+}
