@@ -30,6 +30,13 @@ test "the caller's folding applies to both the query and the text" {
   expect Query("ΟΔΟΣ", :fold(unicode.fold_char)).matches("οδος")
 }
 
+fn same_for_all(_character: Char) -> Char { '\0' }
+
+test "a rule that equates everything only needs the text to be long enough" {
+  expect Query("x", :fold(same_for_all)).matches("a")
+  expect not Query("xy", :fold(same_for_all)).matches("a")
+}
+
 test "the bytes of different characters don't add up to a match" {
   // é is C3 A9, and these are C3 A3 and C2 A9.
   expect not Query("é").matches("ã©")
