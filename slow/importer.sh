@@ -1,0 +1,39 @@
+#!/bin/sh
+# Adds the package to a new program, and checks what its author is told and can prove. Run it from
+# the package's top. It proves the package again, which can take over a minute.
+set -eu
+
+package=$PWD
+work=$(mktemp -d)
+trap 'rm -rf "$work"' EXIT
+
+stet new "$work/shop" tool empty >/dev/null
+cd "$work/shop"
+report=$(stet add "$package" local/abbrev 2>&1)
+case $report in
+  *panic* | *unproved*) echo "$report"; exit 1 ;;
+esac
+
+cat >src/main.stet <<'STET'
+import local/abbrev { Query }
+
+data Product { name: Text, price: F64, stock: Map<Text, Int> }
+
+fn without_accent(character: Char) -> Char { if character == 'é' { 'e' } else { character } }
+
+fn scores(products: [Product], typed: Str) -> List<Int> {
+  claim never panics
+  claim every at in 1..result.size { result[at - 1] >= result[at] }
+
+  Query(typed, :fold(without_accent))
+    .rank(products, product => product.name)
+    .map(found => found.score)
+}
+
+fn main() {
+  Console.print("{scores([Product { name: "café", price: 2.5, stock: Map() }], "cafe")}")
+}
+STET
+
+stet prove --thorough
+test "$(stet run)" = "[136]"
