@@ -99,7 +99,7 @@ pub fn Query.align(self, text: Str) -> Alignment? {
     spells(@keys, keys, best.positions) and best.score == score_of(text.char_list(), best.positions)
   }
 
-  // So the positions can be passed to `spans`.
+  // The positions are inside the text, as `spans` requires.
   claim if result is some(best) {
     every position in best.positions { position < text.char_count() }
   }
@@ -125,7 +125,6 @@ pub fn Query.align(self, text: Str) -> Alignment? {
     alignment.rest_fits(@keys, keys, other, 0)
   }
 
-  proof utf8_chars_size(text)
   if not @matches(text) { return none }
   characters = text.char_list()
   Candidate { query: @keys, keys: @case_rule.keys(characters), text: characters }.best()
@@ -223,6 +222,8 @@ pub fn spans(text: Str, positions: [Size]) -> List<Span> {
   var output = List<Span>(), position = 0, start = 0, end = 0
   for grapheme in unicode.graphemes(text) {
     invariant text.is_boundary(end) and _rest.rest == text[end..]
+
+    // This is why `next` is never past the text's last character.
     invariant position == text[..end].char_count()
 
     proof counts_add_up(text, end, end + grapheme.size)

@@ -177,8 +177,6 @@ proof fn gap_ends(candidate: Candidate, row: [Choice], letter: Int, start: Int) 
 
   if fits(candidate.query, candidate.keys, letter, letter + start + 1) {
     gap_ends(candidate, row, letter, start + 1)
-  } else {
-    prove row[start] == :always
   }
 }
 

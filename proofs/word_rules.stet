@@ -28,24 +28,11 @@ pub proof fn a_mark_changes_no_word(start: [Char], mark: Char, end: [Char], posi
   spec plain = start + end
   claim is_word_start(marked, moved) == is_word_start(plain, position)
 
-  prove marked[moved] == plain[position]
   if position < start.size {
-    prove marked[..moved] == plain[..position]
     prove marked[moved + 1..] == start[position + 1..] + [mark] + end
     prove plain[position + 1..] == start[position + 1..] + end
-    mark_is_dropped(start[position + 1..], mark, end)
   } else {
-    prove marked[moved + 1..] == plain[position + 1..]
     prove marked[..moved] == start + [mark] + end[..position - start.size]
     prove plain[..position] == start + end[..position - start.size]
-    mark_is_dropped(start, mark, end[..position - start.size])
   }
-
-  prove without_marks(marked[..moved]) == without_marks(plain[..position])
-  prove without_marks(marked[moved + 1..]) == without_marks(plain[position + 1..])
-}
-
-proof fn mark_is_dropped(start: [Char], mark: Char, end: [Char]) {
-  require is_mark(mark)
-  claim without_marks(start + [mark] + end) == without_marks(start + end)
 }
