@@ -39,7 +39,8 @@ demo/main.stet is a small command palette that draws the highlights. Build it wi
 
 A `Match` has the `item`, which is borrowed from your list, its `index` there, its `score` and its
 `positions`. **Positions count characters (code points) from 0, and not bytes,** so draw them with
-`spans` and don't slice the text by them. If several alignments score best, you get the earliest.
+`spans` and don't slice the text by them. If several alignments score best, you get the earliest:
+the one with the lower position where they first differ.
 
 ## Case
 | Rule | Two characters match if |
@@ -63,10 +64,13 @@ through `unicode.nfc` first, and draw the text that you passed.
 
 A score may be negative, and the item still matches. Only compare scores for the same query.
 
-A word starts at a letter or a digit that begins the text or follows a space, punctuation or a
-symbol. It also starts at the capitals in `openRecentFile`, at both H's in `parseHTTPHeader`, and
-where letters and digits meet, as in `500ml`. The s in `Ben's` doesn't start one, and nor does a
-letter for following a combining accent. These rules use Unicode's categories, whatever the case rule.
+A word starts at a letter or a number that begins the text or follows any other kind of character,
+such as a space, punctuation or a symbol. It also starts at the capitals in `openRecentFile`, at
+both H's in `parseHTTPHeader`, and where letters and numbers meet, as in `500ml` or `½cup`. After an
+apostrophe inside a word, a small letter doesn't start one (`Ben's`, `I'm`), but a capital or a
+number does (`O'Brien`, `BEN'S`, `5'10`). Combining marks, such as accents and vowel signs, are
+passed over. These rules use Unicode's categories, whatever the case rule. A title-case letter
+counts as a capital, and a letter that has no case counts as small.
 
 ## Cost
 An item that doesn't match costs a call of `text_of` and one scan. One that does takes time in
@@ -77,15 +81,44 @@ In bench/main.stet, a million names of four words took 0.05 s if none matched, a
 all did. A query of 1,000 characters that matched everywhere in a text of a million took 6 s and 1 GB.
 
 ## What's proved
-These hold for every call that returns.
-- A text matches exactly when the query is a subsequence of it, once both are under the case rule.
-- The positions rise and spell the query. The score is theirs, and no other alignment scores more.
+- A text matches exactly when the query is a subsequence of it, with characters compared as the
+  table of case rules says. That covers any `:fold` function.
+- The positions rise, lie inside the text and spell the query. The score is theirs, no other
+  alignment scores more, and none that scores the same is earlier.
+- Words start where word_rules.stet says, which is the paragraph under Scores written as a formula.
+  So only a letter or a number starts one, each that begins the text or follows a space does, a
+  small letter after a letter never does, and adding a combining mark neither breaks a word nor
+  joins two.
 - A ranking has each matching item once, with its best alignment, and no other item. Better scores
-  come first, ties keep their order, and an empty query returns everything as given. This is proved
-  for the item types and `text_of` functions that the demo, the benchmark and test/large.stet use.
-- A text matches itself. Unless it's empty, it then scores more than any longer text does.
+  come first, ties keep their order, and an empty query returns everything as given.
+- A text matches itself. If the query isn't empty and is an item's whole text, under the case rule,
+  no longer item is ranked before that one.
+- The package's own code never panics or loops forever, as long as the positions that you give
+  `spans` are inside its text. No index is out of range, and no score overflows.
+- Under `:exact` and `:ignore_ascii`, `matches` takes at most one step for each byte of the text,
+  and so does `align` on a text that doesn't match. A step is Stet's measure of work, and not a
+  time.
 
-The proofs take as given which characters a case rule equates, where words start and the weights'
-values. Those are only tested, as are `spans`, the choice of the earliest alignment, the costs, and
-that ranking doesn't panic: indexes and sums that aren't proved safe are checked at run time.
-tests/model.tests compares the package with a model that tries every alignment.
+### Where the proofs stop
+- **Item types.** Stet proves generic code one type at a time. proved.stet proves the ranking for
+  every `text_of` that has no side effects, on indexes and on a record that can't be copied or
+  compared. `rank` can't look inside an item, so its type shouldn't matter, but Stet doesn't check
+  that argument. To have it proved for your own type, put a claim on your function that calls
+  `rank`.
+- **Panics.** A long enough query and text still run out of memory (see Cost), and your `text_of` or
+  `:fold` function may panic or hang. `spans` checks its positions at run time. To prove that your
+  own call can't panic, write `claim never panics` in its function, as slow/importer.sh does. A
+  `must not panic` line in your program refuses `rank` and `align`, since it doesn't use the
+  package's claims.
+- **What's taken as given.** The proofs rely on Stet's standard library and its Unicode tables. They
+  define a score by scoring.stet, whose weights the code shares.
+
+### What's only tested
+- That scoring.stet and word_rules.stet say what this page does. tests/model.tests compares the
+  package with a separate model, which tries every alignment and knows each kind of character.
+- That `text_of` is called once for each item, and ranking with one that has side effects.
+- Which pieces `spans` returns.
+- The cost of a text that matches, of a `:fold` rule, and of `rank` itself. test/large.stet runs
+  inputs that would take far too long if those grew much faster than Cost says.
+- That `stet add` warns of no panic or unproved guard. slow/importer.sh checks that, and is run by
+  hand.
