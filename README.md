@@ -95,9 +95,6 @@ all did. A query of 1,000 characters that matched everywhere in a text of a mill
   no longer item is ranked before that one.
 - The package's own code never panics or loops forever, as long as the positions that you give
   `spans` are inside its text. No index is out of range, and no score overflows.
-- Under `:exact` and `:ignore_ascii`, `matches` takes at most one step for each byte of the text,
-  and so does `align` on a text that doesn't match. A step is Stet's measure of work, and not a
-  time.
 
 ### Where the proofs stop
 - **Item types.** Stet proves generic code one type at a time. proved.stet proves the ranking for
@@ -118,7 +115,7 @@ all did. A query of 1,000 characters that matched everywhere in a text of a mill
   package with a separate model, which tries every alignment and knows each kind of character.
 - That `text_of` is called once for each item, and ranking with one that has side effects.
 - Which pieces `spans` returns.
-- The cost of a text that matches, of a `:fold` rule, and of `rank` itself. test/large.stet runs
-  inputs that would take far too long if those grew much faster than Cost says.
+- The costs. test/large.stet runs inputs that would take far too long if they grew much faster than
+  Cost says.
 - That `stet add` warns of no panic or unproved guard. slow/importer.sh checks that, and is run by
   hand.

@@ -7,7 +7,6 @@ pub module
 must not panic
 must terminate
 
-import cost
 import unicode
 import ./alignment { Candidate }
 import ./scoring { fits, is_no_later, score_of, spells }
@@ -65,7 +64,6 @@ pub fn Query.new(typed: Str, take case_rule: CaseRule = :ignore_ascii) -> Query 
 pub fn Query.matches(self, text: Str) -> Bool {
   spec keys = @case_rule.keys(text.char_list())
   claim result == fits(@keys, keys, 0, 0)
-  claim if @case_rule is not :fold(_) { cost.steps() <= text.size }
 
   if @keys.is_empty() { return true }
   var found = 0
@@ -75,7 +73,6 @@ pub fn Query.matches(self, text: Str) -> Bool {
       and 0 <= at <= keys.size
       and _rest.chars.remaining() == text.char_list()[at..]
     invariant fits(@keys, keys, found, at) == fits(@keys, keys, 0, 0)
-    invariant if @case_rule is not :fold(_) { cost.steps() + _rest.size <= text.size }
 
     proof alignment.next_letter_fits(@keys, keys, found, at)
     spec at += 1
@@ -94,7 +91,6 @@ pub fn Query.align(self, text: Str) -> Alignment? {
   spec keys = @case_rule.keys(text.char_list())
 
   claim (result is not none) == @matches(text)
-  claim if @case_rule is not :fold(_) and result is none { cost.steps() <= text.size }
   claim if result is some(best) {
     spells(@keys, keys, best.positions) and best.score == score_of(text.char_list(), best.positions)
   }

@@ -27,6 +27,13 @@ fn check_long_mismatch() {
   check(query.align("a".repeat(10_000_000)) is none, "a long mismatch")
 }
 
+// Only the query's last letter is missing, so a scan that started again would pass the rest each
+// time.
+fn check_late_mismatch() {
+  query = Query("{"a".repeat(100_000)}b")
+  check(query.rank(["a".repeat(10_000_000)], text => text).is_empty(), "a late mismatch")
+}
+
 // Deciding whether a word starts looks past any combining marks.
 fn check_many_marks() {
   text = "A{"\u{301}".repeat(500_000)}".repeat(2)
@@ -40,5 +47,6 @@ fn main() {
   check_many_items()
   check_long_match()
   check_long_mismatch()
+  check_late_mismatch()
   check_many_marks()
 }
