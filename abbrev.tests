@@ -77,6 +77,15 @@ test "an empty query scores nothing, even on an empty text" {
   expect Query("").align(each("", "a")) == Alignment { score: 0, positions: [] }
 }
 
+fn never_folds(_character: Char) -> Char { panic("a character was read") }
+
+// A picker opens with an empty query, which every item matches.
+test "an empty query doesn't read the texts" {
+  query = Query("", :fold(never_folds))
+  expect query.align("Tea") == Alignment { score: 0, positions: [] }
+  expect query.rank(["Tea", "Milk"], name => name).size == 2
+}
+
 fn ranked(typed: Str, names: [Text]) -> List<Text> {
   Query(typed).rank(names, name => name).map(found => found.item)
 }
