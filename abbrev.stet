@@ -65,6 +65,9 @@ pub fn Query.matches(self, text: Str) -> Bool {
   spec keys = @case_rule.keys(text.char_list())
   claim result == fits(@keys, keys, 0, 0)
 
+  // It folds no more characters than the text has, and none for an empty query.
+  claim CaseRule.key.calls.size <= if @keys.is_empty() { 0 } else { keys.size }
+
   if @keys.is_empty() { return true }
   var found = 0
   spec var at = 0
@@ -113,6 +116,12 @@ pub fn Query.align(self, text: Str) -> Alignment? {
         and score_of(text.char_list(), other) == best.score {
       is_no_later(best.positions, other)
     }
+  }
+
+  // Beyond the scan in `matches`, a text is only folded and scored if there's something to
+  // highlight.
+  claim if result is none or @keys.is_empty() {
+    CaseRule.keys never called and Candidate.best never called
   }
 
   prove every other: List<Size> {
