@@ -131,6 +131,7 @@ pub fn Query.align(self, text: Str) -> Alignment? {
   }
 
   if not @matches(text) { return none }
+  if @keys.is_empty() { return Alignment { score: 0, positions: [] } }
   characters = text.char_list()
   Candidate { query: @keys, keys: @case_rule.keys(characters), text: characters }.best()
 }

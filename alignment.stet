@@ -25,6 +25,7 @@ type Choice = skip | only_in_run | always
 // Returns none if the query isn't a subsequence of the keys. If several alignments are best, it
 // returns the one whose positions come first.
 pub fn Candidate.best(self) -> Alignment? {
+  require not @query.is_empty()
   claim (result is not none) == fits(@query, @keys, 0, 0)
   claim if result is some(best) {
     spells(@query, @keys, best.positions) and best.score == score_of(@text, best.positions)
@@ -52,7 +53,6 @@ pub fn Candidate.best(self) -> Alignment? {
     none_earns_more(self, other, other.size)
   }
 
-  if @query.is_empty() { return Alignment { score: 0, positions: [] } }
   if @query.size > @keys.size { return none }
 
   width = @keys.size - @query.size + 1
