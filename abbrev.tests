@@ -189,3 +189,29 @@ test "spans make up the text, and cover each position" (text: Text, picks: List<
   styles = parts.flat_map(span => List.filled(span.text.char_count(), span.is_highlighted))
   expect highlighted.all(position => styles[position])
 }
+
+// These join into long graphemes far more often than random characters do.
+const joining: [Char; 9] = ['a', '\u{301}', '\u{200d}', '👩', '🇳', '\r', '\n', 'क', '\u{94d}']
+
+test "a grapheme is highlighted if any of its characters is" (picks: List<(u8, Bool)>) {
+  var text = "", highlighted = List<Size>()
+  for position, (pick, is_picked) in picks {
+    text.push_char(joining[Int(pick) % joining.size])
+    if is_picked { highlighted.push(position) }
+  }
+
+  var expected = List<(Text, Bool)>(), start = 0
+  for grapheme in unicode.graphemes(text) {
+    end = start + grapheme.char_count()
+    expected.push((grapheme, highlighted.any(at => start <= at < end)))
+    start = end
+  }
+
+  // The positions may come in any order, and more than once.
+  var drawn = List<(Text, Bool)>()
+  for span in spans(text, highlighted.reversed() + highlighted) {
+    for grapheme in unicode.graphemes(span.text) { drawn.push((grapheme, span.is_highlighted)) }
+  }
+
+  expect drawn == expected
+}

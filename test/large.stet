@@ -43,10 +43,23 @@ fn check_many_marks() {
   )
 }
 
+// Every other character is highlighted, so there are as many spans as there can be.
+fn check_many_spans() {
+  text = "ée\u{301}".repeat(2_000_000)
+  parts = abbrev.spans(text, List.filled_by(2_000_000, n => 3 * n + 2))
+  check(parts.size == 4_000_000, "the number of spans")
+  for at, span in parts {
+    is_odd = at % 2 == 1
+    check(span.text == if is_odd { "e\u{301}" } else { "é" }, "a span's text")
+    check(span.is_highlighted == is_odd, "a span's style")
+  }
+}
+
 fn main() {
   check_many_items()
   check_long_match()
   check_long_mismatch()
   check_late_mismatch()
   check_many_marks()
+  check_many_spans()
 }
