@@ -85,6 +85,8 @@ all did. A query of 1,000 characters that matched everywhere in a text of a mill
   table of case rules says. That covers any `:fold` function.
 - The positions rise, lie inside the text and spell the query. The score is theirs, no other
   alignment scores more, and none that scores the same is earlier.
+- A character earns more in a run than after any gap. After a gap, it earns more if it starts a
+  word, and a wider gap between two highlighted characters costs more.
 - Words start where word_rules.stet says, which is the paragraph under Scores written as a formula.
   So only a letter or a number starts one, each that begins the text or follows a space does, a
   small letter after a letter never does, and adding a combining mark neither breaks a word nor

@@ -2,6 +2,8 @@
 
 import ./word_rules { is_word_start }
 
+part proofs/scoring
+
 // For a character that directly follows the previous highlighted one, or that begins the text.
 pub const run_bonus = 32
 
