@@ -106,9 +106,11 @@ all did. A query of 1,000 characters that matched everywhere in a text of a mill
   `rank`.
 - **Panics.** A long enough query and text still run out of memory (see Cost), and your `text_of` or
   `:fold` function may panic or hang. `spans` checks its positions at run time. To prove that your
-  own call can't panic, write `claim never panics` in its function, as slow/importer.sh does. A
+  own call can't panic, write `claim never panics` in its function, as slow/importer.sh does. If
+  your program has no `:fold` function at all, Stet may refuse that claim and name `call_stored_`.
+  In that case use `:fold` with a function that calls `lower_ascii`, in place of the default rule. A
   `must not panic` line in your program refuses `rank` and `align`, since it doesn't use the
-  package's claims.
+  package's claims, but `must only panic explicitly` accepts them.
 - **What's taken as given.** The proofs rely on Stet's standard library and its Unicode tables. They
   define a score by scoring.stet, whose weights the code shares.
 

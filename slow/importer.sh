@@ -37,3 +37,28 @@ STET
 
 stet prove --thorough
 test "$(stet run)" = "[136]"
+
+# A function that's handed its Query only proves this if the program has a fold function, as
+# README.md says. The positions of a match are proved to suit `spans`.
+cat >src/main.stet <<'STET'
+import local/abbrev { Query }
+
+fn lower(character: Char) -> Char { character.lower_ascii() }
+
+fn span_counts(query: Query, names: [Text]) -> List<Int> {
+  claim never panics
+
+  var counts = List<Int>()
+  for found in query.rank(names, name => name) {
+    // allow(slow-guard): spans goes through the text anyway.
+    counts.push(abbrev.spans(found.item, found.positions).size)
+  }
+
+  counts
+}
+
+fn main() { Console.print("{span_counts(Query("of", :fold(lower)), ["Open File"])}") }
+STET
+
+stet prove --thorough
+test "$(stet run)" = "[4]"
