@@ -49,10 +49,11 @@ the one with the lower position where they first differ.
 | `:exact` | They're the same. |
 | `:fold(f)` | Your named function `f`, from a `Char` to a `Char`, gives both the same result. |
 
-For every script's case, `import unicode` and write `Query(typed, :fold(unicode.fold_char))`. A
-function of your own can drop accents too. It maps one character to one, so "ß" can't match "ss".
-Nothing is normalized, so if an accent may be written in two ways, pass the query and the texts
-through `unicode.nfc` first, and draw the text that you passed.
+For every script's case, `import unicode` and write `Query(typed, :fold(unicode.fold_char))`. That
+leaves out Turkish İ and ı, so "istanbul" doesn't find "İstanbul". A function of your own can add
+those, and drop accents too. It maps one character to one, so "ß" can't match "ss". Nothing is
+normalized, so if an accent may be written in two ways, pass the query and the texts through
+`unicode.nfc` first, and draw the text that you passed.
 
 ## Scores
 | For | Points |
@@ -62,7 +63,8 @@ through `unicode.nfc` first, and draw the text that you passed.
 | Each character in a gap between two highlighted ones | -1 |
 | Highlighting the whole text | +8 |
 
-A score may be negative, and the item still matches. Only compare scores for the same query.
+A score may be negative, and the item still matches. Only compare scores for the same query. Any
+character that isn't highlighted makes a gap, even a combining mark or an invisible one.
 
 A word starts at a letter or a number that begins the text or follows any other kind of character,
 such as a space, punctuation or a symbol. It also starts at the capitals in `openRecentFile`, at
@@ -74,7 +76,8 @@ counts as a capital, and a letter that has no case counts as small.
 
 ## Cost
 An item that doesn't match costs a call of `text_of` and one scan. One that does takes time in
-proportion to its length times the query's, and about that many bytes while it's being scored. The
+proportion to its length times the query's. While it's being scored, it takes up to that many bytes,
+and 16 more for each of its characters. An empty query only costs the calls of `text_of`. The
 matches are then sorted. There's no limit on either length, so set your own if strangers supply both.
 
 In bench/main.stet, a million names of four words took 0.05 s if none matched, and 0.3 s if nearly
@@ -95,6 +98,8 @@ all did. A query of 1,000 characters that matched everywhere in a text of a mill
   come first, ties keep their order, and an empty query returns everything as given.
 - A text matches itself. If the query isn't empty and is an item's whole text, under the case rule,
   no longer item is ranked before that one.
+- `matches` applies the case rule no more times than the text has characters, and never for an empty
+  query. `align` only searches for the best alignment if the text matches and the query isn't empty.
 - The package's own code never panics or loops forever, as long as the positions that you give
   `spans` are inside its text. No index is out of range, and no score overflows.
 
@@ -119,7 +124,7 @@ all did. A query of 1,000 characters that matched everywhere in a text of a mill
   package with a separate model, which tries every alignment and knows each kind of character.
 - That `text_of` is called once for each item, and ranking with one that has side effects.
 - Which pieces `spans` returns.
-- The costs. test/large.stet runs inputs that would take far too long if they grew much faster than
-  Cost says.
+- How much time and memory a call takes. test/large.stet runs inputs that would take far too long if
+  that grew much faster than Cost says.
 - That `stet add` warns of no panic or unproved guard. slow/importer.sh checks that, and is run by
   hand.
