@@ -1,24 +1,12 @@
 # Notes
 
 ## Open questions
-- Does "character" mean a code point, or what a reader sees as one? Here it's a code point. So a
-  case rule maps one code point to one, "ß" never matches "ss", and an "é" that's one code point
-  doesn't match one that's two. An accent that isn't typed is also a gap, so "creme" scores 123 on
-  a "crème" whose accent is separate, and 168 on "creme".
-- Should a soft hyphen or a zero-width joiner be passed over? Here it counts as a hyphen does, so
-  the letter after it starts a word, and "l" ties Choco(soft hyphen)late with Green Lentils. Passing
-  over it for word starts alone would drop "chocolate" from 278 to 214 on a text with two of them.
-  So runs would have to pass over it too, which changes how scores are defined.
-- Should a word start where capitals meet a script that has no case? Here such a letter counts as
-  small, so words start at the B of "USB线" and the last D of "DVDプレーヤー", and not at 线 or プ.
-  The alternative is to start one where the script changes.
-- Should the S of "BEN'S" and the L of "URLs" start words? Here they do, as the B of "O'BRIEN" and
-  the H of "HTTPHeader" do. So "bs" puts BEN'S RICE before BEAN SOUP, but Bean Soup before Ben's
-  Rice. The alternative is an exception for an s that ends a word.
-- Should there be a limit on length? Here there's none, so a long enough query and text stop the
-  program for lack of memory. A limit would break rule 1, or make `rank` able to fail.
+- Should a search favor an item whose main text is just what was typed, odd white space and all? Here
+  it doesn't, since that white space has to change nothing. So rule 13 takes the place of rule 6, and
+  a search for "a  b", with two spaces, puts "a b c" (96) before "a  b" (91).
 
 ## Rules that must always hold
+### For a query
 1. I find an item exactly when its text has the letters that I typed, in order, under my case rule.
    A poor score never hides it.
 2. The highlighted letters spell what I typed, in order.
@@ -30,3 +18,24 @@
    An item whose text is empty gets no such place, since rule 5 applies.
 7. An item that doesn't match costs one scan of its text. One that does costs at most its length
    times the query's, so an empty query reads no text.
+
+### For a search
+Rule 4 holds here too.
+
+8. I find an item exactly when each word that I typed is in one of its texts, by rule 1, whatever the
+   words' order and however poor the score. Words are split at Unicode white space, whatever my case
+   rule, and white space at the ends, or repeated, changes nothing.
+9. Each word is placed on its own, in the text where its best alignment scores most, counting 16
+   less in any text but the first. The earliest text wins a tie. The item has all of its words'
+   highlights and the sum of their scores, less 32 each time that a character is used again. Two or
+   more words are also joined by single spaces and placed as one, and if that scores at least as
+   much, the item has its score and highlights instead.
+10. I get a list of positions for each of an item's texts. Each rises, and is inside its text.
+11. If I've typed no words, I get every item in the order that I gave them, with a score of 0 and no
+    highlights, even one that has no texts.
+12. With one word, and one text for each item, I get a query's order, scores and highlights.
+13. If my words, joined by single spaces, are an item's whole main text, no item with a longer main
+    text comes before it. An empty main text gets no such place, since rule 11 applies.
+14. An item's texts are asked for once. One that doesn't match costs at most one scan of them for
+    each word. One that does costs in proportion to their total length times the length that I
+    typed. With no words, no text is read.
