@@ -51,9 +51,11 @@ the one with the lower position where they first differ.
 
 For every script's case, `import unicode` and write `Query(typed, :fold(unicode.fold_char))`. That
 leaves out Turkish İ and ı, so "istanbul" doesn't find "İstanbul". A function of your own can add
-those, and drop accents too. It maps one character to one, so "ß" can't match "ss". Nothing is
-normalized, so if an accent may be written in two ways, pass the query and the texts through
-`unicode.nfc` first, and draw the text that you passed.
+those, and drop accents too.
+
+A character is a code point, and not what a reader sees as one. A rule maps one character to one, so
+"ß" can't match "ss". Nothing is normalized, so if an accent may be written in two ways, pass the
+query and the texts through `unicode.nfc` first, and draw the text that you passed.
 
 ## Scores
 | For | Points |
@@ -72,7 +74,11 @@ both H's in `parseHTTPHeader`, and where letters and numbers meet, as in `500ml`
 apostrophe inside a word, a small letter doesn't start one (`Ben's`, `I'm`), but a capital or a
 number does (`O'Brien`, `BEN'S`, `5'10`). Combining marks, such as accents and vowel signs, are
 passed over. These rules use Unicode's categories, whatever the case rule. A title-case letter
-counts as a capital, and a letter that has no case counts as small.
+counts as a capital, and a letter that has no case counts as small. It follows that:
+- A soft hyphen or a zero-width joiner counts as a hyphen does, so the letter after it starts a word.
+- A change of script has no rule of its own. The B of `USB线` starts a word, as the last capital
+  before a small letter, and `线` doesn't.
+- The S of `BEN'S` and the L of `URLs` start words.
 
 ## Cost
 An item that doesn't match costs a call of `text_of` and one scan. One that does takes time in

@@ -69,6 +69,15 @@ test "a combining mark belongs to the letter before it" {
   expect marked("\u{301}a") == "\u{301}^a"
 }
 
+test "a soft hyphen or a joiner counts as a hyphen does" {
+  hyphen = each("-", "\u{ad}", "\u{200d}")
+  expect marked("choco{hyphen}late") == "^choco{hyphen}^late"
+}
+
+test "a change of script has no rule of its own" { expect marked("USB线") == "^US^B线" }
+
+test "the last capital before a plural's s starts a word" { expect marked("URLs") == "^UR^Ls" }
+
 test "the shortcuts for ASCII agree with Unicode" {
   character = Char(u8(each(0..128)))
   if character != '\'' {
