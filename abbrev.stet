@@ -11,7 +11,7 @@ import unicode
 import ./alignment { Candidate }
 import ./scoring { fits, is_no_later, score_of, spells }
 
-part proofs/abbrev
+part search, proofs/abbrev
 
 // A score, where higher is better, and the positions of the characters to highlight.
 pub type Alignment = alignment.Alignment
