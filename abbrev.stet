@@ -10,6 +10,7 @@ must terminate
 import unicode
 import ./alignment { Candidate }
 import ./scoring { fits, is_no_later, score_of, spells }
+import ./scoring { other_text_penalty, overlap_penalty }
 
 part search, proofs/abbrev
 

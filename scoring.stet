@@ -20,6 +20,12 @@ pub const gap_penalty = 4
 // name isn't marked down for the length of its folder's.
 pub const skip_penalty = 1
 
+// For each word of a search that's placed in any text but the item's main one.
+pub const other_text_penalty = 16
+
+// For each time that a word of a search uses a character that another word has already used.
+pub const overlap_penalty = 32
+
 // Whether the query from `letter` on is a subsequence of the keys from `at` on.
 pub spec fn fits(query: [Char], keys: [Char], letter: Int, at: Int) -> Bool {
   decreases keys.size - at

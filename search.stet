@@ -17,3 +17,57 @@ pub fn Search.new(typed: Str, case_rule: CaseRule = :ignore_ascii) -> Search {
 pub fn Search.matches(self, texts: [Text]) -> Bool {
   @words.all(word => texts.any(text => word.matches(text)))
 }
+
+// An item's score, and a list of the positions to highlight for each of its texts. The score adds
+// up any number of words' scores, which an Int might not hold.
+pub data SearchAlignment { score: i128, positions: List<List<Size>> }
+
+// Scores one item's texts, of which the first is its main one. Returns none if they don't match.
+pub fn Search.align(self, texts: [Text]) -> SearchAlignment? {
+  // No word is scored until all of them are known to match.
+  if not @matches(texts) { return none }
+
+  var placements = List<Placement>()
+  for word in @words { placements.push(try word.place(texts)) }
+  combined(placements, texts.size)
+}
+
+// Where a word goes: `at` is the index of its text, and the score allows for which text that is.
+data Placement { at: Size, score: Int, positions: List<Size> }
+
+// Picks the text where this word scores most, or the earliest of those that tie.
+fn Query.place(self, texts: [Text]) -> Placement? {
+  var best: Placement? = none
+  for at, text in texts {
+    Alignment { score, positions } = @align(text) else continue
+    placed = Placement {
+      at,
+      score: score - if at == 0 { 0 } else { other_text_penalty },
+      positions,
+    }
+
+    if best is some(earlier) and earlier.score >= placed.score { continue }
+    best = placed
+  }
+
+  best
+}
+
+// Adds up the words' scores, and merges their highlights.
+fn combined(placements: [Placement], text_count: Size) -> SearchAlignment {
+  var score: i128 = 0, positions = List.filled(text_count, List<Size>())
+  for placement in placements {
+    score += placement.score
+    positions[placement.at].extend(placement.positions)
+  }
+
+  // A word never uses a character twice, so each repeat is an overlap.
+  for edit used in positions {
+    use_count = used.size
+    used.sort()
+    used.dedup()
+    score -= overlap_penalty * (use_count - used.size)
+  }
+
+  SearchAlignment { score, positions }
+}

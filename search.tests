@@ -50,3 +50,47 @@ test "each word goes by the case rule" {
 test "with no words, any texts match" (texts: List<Text>) {
   expect Search(each("", " ", white_space)).matches(texts)
 }
+
+fn aligned(typed: Str, texts: [Text]) -> (i128, List<List<Size>>)? {
+  Search(typed).align(texts).map(found => (found.score, found.positions))
+}
+
+test "the words' scores add up, and their highlights are merged" {
+  expect aligned("milk whole", ["Whole Milk"]) == (124 + 160, [[0, 1, 2, 3, 4, 6, 7, 8, 9]])
+  expect aligned("milk acme", ["Milk", "Acme", "123"])
+    == (136 + 120, [[0, 1, 2, 3], [0, 1, 2, 3], []])
+  expect aligned("milk acme", ["Milk"]) is none
+}
+
+test "a word goes to the text where it scores most, counting 16 less in any but the first" {
+  expect aligned("milk", ["Buttermilk", "Milk"]) == (136 - 16, [[], [0, 1, 2, 3]])
+  expect aligned("milk", ["Whole Milk", "Milk"]) == (124, [[6, 7, 8, 9], []])
+  expect aligned("milk", ["", "Oat Milk", "Milk"]) == (136 - 16, [[], [], [0, 1, 2, 3]])
+}
+
+test "the earliest text wins a tie" {
+  expect aligned("tea", ["", "Tea", "Tea"]) == (88, [[], [0, 1, 2], []])
+
+  // A gap of 4 characters costs 8, which is what the other text's penalty leaves of its bonus.
+  expect aligned("ab", ["axxx b", "ab"]) == (56, [[0, 5], []])
+  expect aligned("ab", ["axxxx b", "ab"]) == (56, [[], [0, 1]])
+}
+
+test "each further use of a character costs 32" {
+  expect aligned("co co", ["Corn"]) == (2 * 64 - 2 * 32, [[0, 1]])
+  expect aligned("co c cor", ["Corn"]) == (64 + 32 + 96 - 3 * 32, [[0, 1, 2]])
+}
+
+test "the same position in two texts isn't an overlap" {
+  expect aligned("a b", ["ax", "bx"]) == (32 + 16, [[0], [0]])
+}
+
+test "a word doesn't move to avoid another" { expect aligned("a a", ["a-a"]) == (32, [[0]]) }
+
+test "a search matches however poor its score" {
+  expect aligned("ab ab", ["xa{"x".repeat(100_000)}b"]) == (2 * -100_008 - 64, [[1, 100_002]])
+}
+
+test "with no words, each text has an empty list" (texts: List<Text>) {
+  expect aligned(" ", texts) == (0, List.filled(texts.size, List<Size>()))
+}
