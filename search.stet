@@ -3,13 +3,19 @@
 part of abbrev
 
 // The words that someone has typed, ready to be tried on any number of items.
-pub type Search { words: List<Query> }
+pub type Search {
+  words: List<Query>,
+  phrase: Query,  // The words, joined by single spaces.
+}
 
 // The words are split at white space before the case rule is applied, so it can't change them.
 pub fn Search.new(typed: Str, case_rule: CaseRule = :ignore_ascii) -> Search {
   characters = typed.char_list()
   words = characters.split_where(character => character.is_space()).filter(word => word.size > 0)
-  Search { words: words.map(word => Query { keys: case_rule.keys(word), case_rule }) }
+  Search {
+    words: words.map(word => Query { keys: case_rule.keys(word), case_rule }),
+    phrase: Query { keys: case_rule.keys(words.join([' '])), case_rule },
+  }
 }
 
 // Whether each word matches one of the texts. It reads them at most once for each word, and doesn't
@@ -29,7 +35,13 @@ pub fn Search.align(self, texts: [Text]) -> SearchAlignment? {
 
   var placements = List<Placement>()
   for word in @words { placements.push(try word.place(texts)) }
-  combined(placements, texts.size)
+  apart = combined(placements, texts.size)
+
+  if @words.size >= 2 and @phrase.place(texts) is some(phrase) and phrase.score >= apart.score {
+    return combined([phrase], texts.size)
+  }
+
+  apart
 }
 
 // Where a word goes: `at` is the index of its text, and the score allows for which text that is.

@@ -94,3 +94,31 @@ test "a search matches however poor its score" {
 test "with no words, each text has an empty list" (texts: List<Text>) {
   expect aligned(" ", texts) == (0, List.filled(texts.size, List<Size>()))
 }
+
+test "words in the order typed are scored as a phrase, with its spaces" {
+  typed = each("oat milk", " oat\t\u{3000}milk ")
+  expect aligned(typed, ["Oat Milk"]) == (8 * 32 + 8, [range_of(8)])
+  expect aligned(typed, ["Drink", "Oat Milk"]) == (8 * 32 + 8 - 16, [[], range_of(8)])
+}
+
+fn range_of(size: Size) -> List<Size> { List.filled_by(size, at => at) }
+
+test "a phrase is used if it scores at least as much as the words do apart" {
+  // Apart, they score 32 + 28. The phrase scores 96 - 4, less its gap's length.
+  expect aligned("a b", ["a {"-".repeat(32)}b"]) == (60, [[0, 1, 34]])
+  expect aligned("a b", ["a {"-".repeat(33)}b"]) == (60, [[0, 35]])
+}
+
+test "a phrase never runs from one text into the next" {
+  expect aligned("a b", ["a ", "b"]) == (32 + 24, [[0], [0]])
+}
+
+test "a phrase's spaces go by the case rule" {
+  search = Search("a b", :fold(dash_as_space))
+  expect search.align(["a-b"]) == SearchAlignment { score: 3 * 32 + 8, positions: [[0, 1, 2]] }
+  expect Search("a b", :fold(swap_space_and_dash)).align(["a b"]) == search.align(["a-b"])
+}
+
+fn dash_as_space(character: Char) -> Char {
+  if character == '-' { ' ' } else { character }
+}
