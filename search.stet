@@ -83,3 +83,32 @@ fn combined(placements: [Placement], text_count: Size) -> SearchAlignment {
 
   SearchAlignment { score, positions }
 }
+
+// An item that a search found. It's borrowed from the caller's list, where it's at `index`. There's
+// a list of positions for each of its texts.
+pub data SearchMatch<Item> {
+  item: read Item,
+  index: Size,
+  score: i128,
+  positions: List<List<Size>>,
+}
+
+// Returns the items that match, best first. Those that tie keep their order, so a search with no
+// words returns them all as given. `texts_of` is called once for each item, and gives its main text
+// first.
+pub fn Search.rank<Item>(
+  self,
+  items: [Item],
+  texts_of: fn(Item) -> List<Text>,
+) -> List<SearchMatch<Item>> {
+  from items
+
+  var matches = List<SearchMatch<Item>>()
+  for index, item in items {
+    SearchAlignment { score, positions } = @align(texts_of(item)) else continue
+    matches.push(SearchMatch { item, index, score, positions })
+  }
+
+  matches.sort_with((a, b) => a.score > b.score)
+  matches
+}

@@ -122,3 +122,106 @@ test "a phrase's spaces go by the case rule" {
 fn dash_as_space(character: Char) -> Char {
   if character == '-' { ' ' } else { character }
 }
+
+// Each result's index, score and positions.
+fn results(search: Search, items: [List<Text>]) -> List<(Size, i128, List<List<Size>>)> {
+  search.rank(items, texts => texts).map(found => (found.index, found.score, found.positions))
+}
+
+test "the words' order only affects the score" {
+  typed = each("milk whole", "  milk\t\u{3000}whole ")
+  expect results(Search(typed), [["Whole Milk"], ["Oat Milk"], ["Milk, Whole"], ["Milk Whole"]])
+    == [
+      (3, 328, [range_of(10)]),
+      (0, 284, [[0, 1, 2, 3, 4, 6, 7, 8, 9]]),
+      (2, 284, [[0, 1, 2, 3, 6, 7, 8, 9, 10]]),
+    ]
+}
+
+test "a query still needs its words in order" {
+  names: List<Text> = ["Whole Milk", "Oat Milk", "Milk, Whole", "Milk Whole"]
+  expect Query("milk whole").rank(names, name => name).map(found => (found.index, found.score))
+    == [(3, 328), (2, 283)]
+}
+
+test "a brand and a name may be kept apart" {
+  items: List<List<Text>> = [["Whole Milk", "Acme"], ["Milk", "Zenith"], ["Acme Milk"], []]
+  expect results(Search("acme milk"), items)
+    == [(2, 296, [range_of(9)]), (0, 244, [[6, 7, 8, 9], [0, 1, 2, 3]])]
+  expect results(Search("milkacme"), items).is_empty()
+}
+
+test "a good match in another text beats a poor one in the main text" {
+  items: List<List<Text>> = [
+    ["Buttermilk"],
+    ["Butter", "Milk"],
+    ["Whole Milk", "Milk"],
+    ["Buttermilk", "Milk", "Milk"],
+  ]
+  expect results(Search("milk"), items) == [
+    (2, 124, [[6, 7, 8, 9], []]),
+    (1, 120, [[], [0, 1, 2, 3]]),
+    (3, 120, [[], [0, 1, 2, 3], []]),
+    (0, 92, [[6, 7, 8, 9]]),
+  ]
+}
+
+test "a repeated word favors an item that has it twice" {
+  expect results(Search("co co"), [["Corn"], ["Coca Cola"]])
+    == [(1, 122, [[0, 1, 4, 5, 6]]), (0, 64, [[0, 1]])]
+}
+
+test "a path's parts may be typed in any order" {
+  expect results(Search("util json"), [["json/util.py"], ["util/json.py"], ["json/tool.py"]])
+    == [(0, 252, [[0, 1, 2, 3, 5, 6, 7, 8]]), (1, 252, [[0, 1, 2, 3, 5, 6, 7, 8]])]
+}
+
+test "with no words, every item comes back as given" {
+  expect results(Search(each("", " ")), [["Tea", "Acme"], [], [""]])
+    == [(0, 0, [[], []]), (1, 0, []), (2, 0, [[]])]
+}
+
+test "a search can fold every script's case" {
+  expect results(Search("FRAÎ crè", :fold(unicode.fold_char)), [["Crème Fraîche"]])
+    == [(0, 220, [[0, 1, 2, 6, 7, 8, 9]])]
+  expect results(Search("FRAÎ crè"), [["Crème Fraîche"]]).is_empty()
+}
+
+test "odd white space in a main text earns it no place, even if that was typed" {
+  expect results(Search("a  b"), [["a  b"], ["a b c"]])
+    == [(1, 96, [[0, 1, 2]]), (0, 91, [[0, 1, 3]])]
+}
+
+test "a search's ties keep their order in a long list" {
+  numbers = range_of(3000)
+  matches = Search("tea").rank(numbers, n => if n % 3 == 0 { ["", "tea"] } else { ["tea"] })
+  expect matches.map(found => found.index)
+    == numbers.filter(n => n % 3 != 0) + numbers.filter(n => n % 3 == 0)
+}
+
+fn only_folds_spaces(character: Char) -> Char {
+  if character.is_space() { character } else { panic("a character was read") }
+}
+
+test "a search with no words doesn't read the texts" {
+  expect results(Search(" ", :fold(only_folds_spaces)), [["Tea", "Acme"]]) == [(0, 0, [[], []])]
+}
+
+// It's unique, so a search can't have copied it.
+unique type Grocery { name: Text, brand: Text, code: Int }
+
+test "items may be of any type, and their texts are asked for once" {
+  groceries = [
+    Grocery { name: "Rice", brand: "Acme", code: 41 },
+    Grocery { name: "Tea", brand: "Acme", code: 42 },
+  ]
+
+  var asked = List<Int>()
+  matches = Search("42 acme tea").rank(groceries, grocery => {
+    asked.push(grocery.code)
+    [grocery.name, grocery.brand, "{grocery.code}"]
+  })
+
+  expect asked == [41, 42]
+  expect matches.size == 1 and matches[0].item.name == "Tea" and matches[0].index == 1
+}
