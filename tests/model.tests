@@ -1,7 +1,7 @@
 // Compares the package with a model that tries every alignment. The model shares no code with the
 // package, and only knows the few characters of `Letter`.
 
-import abbrev { Alignment, CaseRule, Query }
+import abbrev { Alignment, CaseRule, Query, Search, SearchAlignment }
 import unicode
 
 type Kind = capital | small | number | mark | apostrophe | other
@@ -41,15 +41,15 @@ type MixedName = List<Letter> where it.size <= 14
 
 fn written(letters: [Letter]) -> Text { letters.map(letter => letter.written).join("") }
 
-fn query_for(typed: [Letter], rule: Rule) -> Query {
-  case_rule: CaseRule = match rule {
+fn case_rule_for(rule: Rule) -> CaseRule {
+  match rule {
     :exact => :exact
     :ascii => :ignore_ascii
     :folded => :fold(unicode.fold_char)
   }
-
-  Query(written(typed), case_rule)
 }
+
+fn query_for(typed: [Letter], rule: Rule) -> Query { Query(written(typed), case_rule_for(rule)) }
 
 fn is_same(a: Letter, b: Letter, rule: Rule) -> Bool {
   match rule {
@@ -212,5 +212,155 @@ test "a ranking agrees with the model" (typed: Typed, names: List<Name>, rule: R
     found = matches[place]
     expect found.index == index and found.item == names[index]
     expect found.score == best.score and found.positions == best.positions
+  }
+}
+
+// The rest of this file is about searches.
+
+type Searched = List<CommonLetter> where it.size <= 6
+type Names = List<Name> where it.size <= 4
+
+fn as_letters(names: [Name]) -> List<List<Letter>> { names.map(name => name) }
+
+fn search_for(typed: [Letter], rule: Rule) -> Search { Search(written(typed), case_rule_for(rule)) }
+
+fn words_in(typed: [Letter]) -> List<List<Letter>> {
+  var words = List<List<Letter>>()
+  for at, letter in typed {
+    if letter == :space { continue }
+    if at == 0 or typed[at - 1] == :space { words.push([]) }
+    words[words.size - 1].push(letter)
+  }
+
+  words
+}
+
+// A word's score, and the text and position of each of its characters.
+data Placed { score: Int, characters: List<(Int, Size)> }
+
+fn best_place(word: [Letter], names: [List<Letter>], rule: Rule) -> Placed? {
+  var places = List<Placed>()
+  for at, name in names {
+    best = best_of_all(word, name, rule) else continue
+    score = if at > 0 { best.score - 16 } else { best.score }
+    places.push(Placed { score, characters: best.positions.map(position => (at, position)) })
+  }
+
+  places.first_where(place => places.all(other => other.score <= place.score))
+}
+
+// The three steps in README.md.
+fn best_search(typed: [Letter], names: [List<Letter>], rule: Rule) -> SearchAlignment? {
+  words = words_in(typed)
+  var score = 0, used = List<(Int, Size)>()
+  for word in words {
+    placed = try best_place(word, names, rule)
+    score += placed.score - 32 * placed.characters.count(character => used.has(character))
+    used.extend(placed.characters)
+  }
+
+  phrase = words.flat_map(word => [Letter.space] + word)
+  if words.size > 1
+      and best_place(phrase[1..], names, rule) is some(placed)
+      and placed.score >= score {
+    score = placed.score
+    used = placed.characters
+  }
+
+  var positions = List.filled(names.size, List<Size>())
+  for at, name in names {
+    for position in 0..name.size {
+      if used.has((at, position)) { positions[at].push(position) }
+    }
+  }
+
+  SearchAlignment { score, positions }
+}
+
+fn expect_search_agreement(typed: [Letter], names: [List<Letter>], rule: Rule) {
+  search = search_for(typed, rule)
+  texts = names.map(name => written(name))
+  expected = best_search(typed, names, rule)
+  expect search.matches(texts) == (expected is not none)
+  expect search.align(texts) == expected
+}
+
+test "every short search of two texts agrees with the model" {
+  letters: List<Letter> = [:small_a, :small_b, :space]
+  searches = all_lists(letters, 4)
+  for main in all_lists(letters, 3) {
+    for other in all_lists(letters, 3) {
+      for typed in searches { expect_search_agreement(typed, [main, other], :ascii) }
+    }
+  }
+}
+
+test "random searches agree under each case rule" (typed: Searched, names: Names, rule: Rule) {
+  expect_search_agreement(typed, as_letters(names), rule)
+
+  // A random search often has just one word.
+  for at in 0..typed.size {
+    expect_search_agreement(typed[..at] + [:space] + typed[at..], as_letters(names), rule)
+  }
+}
+
+// Short texts have few ties between texts, and none between a phrase and its words.
+test "long gaps are weighed against other texts and phrases as the model does" {
+  filler = List.filled(each(0..70), Letter.small_acute)
+  for start in all_lists([:small_a, :space], 2) {
+    for end in all_lists([:capital_a, :small_b, :space], 2) {
+      long = start + filler + end
+      for typed in all_lists([:small_a, :small_b, :space], 3) {
+        expect_search_agreement(typed, [long], :ascii)
+        expect_search_agreement(typed, [long, typed], :ascii)
+        expect_search_agreement(typed, [[:small_b], long], :ascii)
+      }
+    }
+  }
+}
+
+test "a search's ranking agrees with the model" (typed: Searched, items: List<Names>, rule: Rule) {
+  var expected = List<(Int, SearchAlignment)>()
+  for index, names in items {
+    best = best_search(typed, as_letters(names), rule) else continue
+    expected.insert(expected.count(((_, other)) => other.score >= best.score), (index, best))
+  }
+
+  matches = search_for(typed, rule).rank(items, names => names.map(name => written(name)))
+  expect matches.size == expected.size
+  for place, (index, best) in expected {
+    found = matches[place]
+    expect found.index == index and found.item == items[index]
+    expect found.score == best.score and found.positions == best.positions
+  }
+}
+
+test "with one word and one text, a search ranks as a query does" (
+  typed: Typed,
+  names: List<Name>,
+  rule: Rule,
+) {
+  word = typed.filter(letter => letter != :space)
+  matches = search_for([Letter.space] + word + [:space], rule).rank(names, name => [written(name)])
+  expected = query_for(word, rule).rank(names, name => written(name))
+  expect matches.size == expected.size
+  for place, found in matches {
+    expect found.index == expected[place].index and found.score == expected[place].score
+    expect found.positions == [expected[place].positions]
+  }
+}
+
+// The rival has each word, and the whole phrase, as a text of its own.
+test "an item's whole main text puts it before a longer one" (
+  typed: Searched,
+  rest: Name,
+  rule: Rule,
+) {
+  words = words_in(typed).map(word => written(word))
+  if not words.is_empty() {
+    phrase = words.join(" ")
+    rival = [phrase + written(rest) + " ", phrase] + words
+    matches = search_for(typed, rule).rank([rival, [phrase]], texts => texts)
+    expect matches.map(found => found.index) == [1, 0]
   }
 }
