@@ -1,6 +1,6 @@
 // Times the package on a million names, and on the texts that cost it most.
 
-import abbrev { Query }
+import abbrev { Query, Search }
 import random
 import unicode
 
@@ -23,6 +23,12 @@ fn time(label: Str, query: Query, names: [Text]) {
   Console.print("{label}: {matches.size} of {names.size} in {Clock.monotonic() - start}")
 }
 
+fn time_search(label: Str, search: Search, names: [Text]) {
+  start = Clock.monotonic()
+  matches = search.rank(names, name => [name, "Acme"])
+  Console.print("search, {label}: {matches.size} of {names.size} in {Clock.monotonic() - start}")
+}
+
 fn main() {
   names = random_names(1_000_000)
   for typed in ["", "e", "of", "orf", "milkchoc", "zzz"] { time("'{typed}'", Query(typed), names) }
@@ -31,4 +37,10 @@ fn main() {
   long_query = Query("a".repeat(1000))
   time("every cell matches", long_query, ["a".repeat(1_000_000)])
   time("a long text that doesn't match", long_query, ["b".repeat(100_000_000)])
+
+  for typed in ["", "e", "acme e", "milk whole", "zzz milk"] {
+    time_search("'{typed}'", Search(typed), names)
+  }
+
+  time_search("every cell matches", Search("aaaaaaaaa ".repeat(100)), ["a ".repeat(500_000)])
 }

@@ -1,7 +1,7 @@
 // Checks the answers on large inputs. Each would take far too long, or run out of memory, if it
 // cost more than README.md says.
 
-import abbrev { Query }
+import abbrev { Query, Search }
 
 fn check(holds: Bool, what: Str) {
   if not holds { panic("wrong answer for {what}") }
@@ -55,6 +55,46 @@ fn check_many_spans() {
   }
 }
 
+fn check_many_searched_items() {
+  numbers = List.filled_by(1_000_000, n => n)
+  matches = Search("77 item").rank(numbers, n => ["{n}", "Item"])
+  check(matches.size == numbers.count(n => "{n}".count("7") >= 2), "the number of items found")
+  check(matches[0].item == 77, "the best item found")
+  check(matches.map(found => (-found.score, found.index)).is_sorted(), "a search's order")
+}
+
+// Only the last word is missing, so the first one's table would be filled before that was noticed.
+fn check_missing_word() {
+  search = Search("{"a".repeat(100_000)} b")
+  check(search.align(["a".repeat(10_000_000)]) is none, "a missing word")
+}
+
+// Each word overlaps all the others, so comparing them in pairs would take far too long.
+fn check_many_words() {
+  found = Search("ab ".repeat(1_000_000)).align(["abc"]) else panic("no match")
+  check(found.score == 64 and found.positions == [[0, 1]], "many words")
+}
+
+fn check_many_texts() {
+  texts = List.filled_by(1_000_000, n => "{n}")
+  found = Search("999999 7").align(texts) else panic("no match")
+  check(found.score == 6 * 32 + 32 + 2 * (8 - 16), "the score for many texts")
+  check(found.positions[7] == [0] and found.positions[999_999].size == 6, "many texts")
+}
+
+fn check_long_phrase() {
+  phrase = "{"a".repeat(100)} {"b".repeat(99)}"
+  found = Search(phrase).align(["x{"ab".repeat(100_000)} {phrase}"]) else panic("no match")
+  check(found.positions == [List.filled_by(200, n => 200_002 + n)], "a long phrase")
+}
+
+// Even counting the text's characters each time would take far too long.
+fn check_no_words() {
+  texts = ["é".repeat(20_000_000)]
+  search = Search(" ")
+  for _ in 0..1_000_000 { check(search.align(texts)?.positions == [[]], "no words") }
+}
+
 fn main() {
   check_many_items()
   check_long_match()
@@ -62,4 +102,10 @@ fn main() {
   check_late_mismatch()
   check_many_marks()
   check_many_spans()
+  check_many_searched_items()
+  check_missing_word()
+  check_many_words()
+  check_many_texts()
+  check_long_phrase()
+  check_no_words()
 }
