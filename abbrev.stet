@@ -91,7 +91,8 @@ pub fn Query.matches(self, text: Str) -> Bool {
 
 // Returns the highest-scoring way to spell the query with the text's characters, or none if the
 // text doesn't match. A match takes time and memory in proportion to its length times the query's.
-pub fn Query.align(self, text: Str) -> Alignment? {
+// It's inline so that `rank` rejects a text just as fast in a program that also has searches.
+pub inline fn Query.align(self, text: Str) -> Alignment? {
   spec keys = @case_rule.keys(text.char_list())
 
   claim (result is not none) == @matches(text)
