@@ -31,6 +31,9 @@ pub fn Candidate.best(self) -> Alignment? {
     spells(@query, @keys, best.positions) and best.score == score_of(@text, best.positions)
   }
 
+  // This leaves room to take a penalty off a score.
+  claim if result is some(best) { best.score >= -(gap_penalty + skip_penalty) * @text.size }
+
   claim every other: List<Size> {
     if spells(@query, @keys, other) {
       result is some(best) and score_of(@text, other) <= best.score

@@ -10,6 +10,10 @@ pub type Search {
 
 // The words are split at white space before the case rule is applied, so it can't change them.
 pub fn Search.new(typed: Str, case_rule: CaseRule = :ignore_ascii) -> Search {
+  spec typed_words = words_in(typed.char_list())
+  claim result.words.size == typed_words.size
+    and every at, word in result.words { word.is_query_for(typed_words[at], case_rule) }
+
   characters = typed.char_list()
   words = characters.split_where(character => character.is_space()).filter(word => word.size > 0)
   Search {
@@ -18,9 +22,23 @@ pub fn Search.new(typed: Str, case_rule: CaseRule = :ignore_ascii) -> Search {
   }
 }
 
+spec fn words_in(typed: [Char]) -> [[Char]] {
+  typed.split_where(character => character.is_space()).filter(word => word.size > 0)
+}
+
+spec fn Query.is_query_for(self, typed: [Char], case_rule: CaseRule) -> Bool {
+  identical(@case_rule, case_rule)
+    and @keys.size == typed.size
+    and every at, key in @keys { key == case_rule.key(typed[at]) }
+}
+
 // Whether each word matches one of the texts. It reads them at most once for each word, and doesn't
 // allocate.
 pub fn Search.matches(self, texts: [Text]) -> Bool {
+  claim result == every word in @words {
+    any text in texts { word.matches(text) }
+  }
+
   @words.all(word => texts.any(text => word.matches(text)))
 }
 
@@ -30,6 +48,18 @@ pub data SearchAlignment { score: i128, positions: List<List<Size>> }
 
 // Scores one item's texts, of which the first is its main one. Returns none if they don't match.
 pub fn Search.align(self, texts: [Text]) -> SearchAlignment? {
+  claim (result is not none) == @matches(texts)
+
+  // Each list rises, and is inside its text as `spans` requires.
+  claim if result is some(found) {
+    found.positions.size == texts.size and every at, used in found.positions {
+      rises(used) and every position in used { position < texts[at].char_count() }
+    }
+  }
+
+  // Beyond the scans in `matches`, a text is only read if there's something to highlight.
+  claim if result is none or @words.is_empty() { Query.place never called }
+
   // No word is scored until all of them are known to match.
   if not @matches(texts) { return none }
 
@@ -49,8 +79,27 @@ data Placement { at: Size, score: Int, positions: List<Size> }
 
 // Picks the text where this word scores most, or the earliest of those that tie.
 fn Query.place(self, texts: [Text]) -> Placement? {
+  claim (result is not none) == any text in texts { @matches(text) }
+  claim if result is some(placed) {
+    placed.at < texts.size
+      and @align(texts[placed.at]) is some(best)
+      and placed.score == best.score - penalty_in(placed.at)
+      and placed.positions == best.positions
+  }
+
+  claim every at, text in texts {
+    if @align(text) is some(other) and result is some(placed) { placed.beats(other, at) }
+  }
+
   var best: Placement? = none
   for at, text in texts {
+    invariant if best is some(placed) { placed.at < at }
+    invariant every earlier in 0..at {
+      if @align(texts[earlier]) is some(other) {
+        best is some(placed) and placed.beats(other, earlier)
+      }
+    }
+
     Alignment { score, positions } = @align(text) else continue
     placed = Placement {
       at,
@@ -58,23 +107,48 @@ fn Query.place(self, texts: [Text]) -> Placement? {
       positions,
     }
 
-    if best is some(earlier) and earlier.score >= placed.score { continue }
+    if best is some(leader) and leader.score >= placed.score { continue }
     best = placed
   }
 
   best
 }
 
+spec fn penalty_in(at: Int) -> Int {
+  if at == 0 { 0 } else { other_text_penalty }
+}
+
+// Whether it scores more than this alignment in the text at `at`, or ties and is no later.
+spec fn Placement.beats(self, other: Alignment, at: Int) -> Bool {
+  score = other.score - penalty_in(at)
+  @score > score or (@score == score and @at <= at)
+}
+
 // Adds up the words' scores, and merges their highlights.
 fn combined(placements: [Placement], text_count: Size) -> SearchAlignment {
+  proved require every placement in placements { placement.at < text_count }
+  claim result.positions.size == text_count and result.combines(placements)
+
   var score: i128 = 0, positions = List.filled(text_count, List<Size>())
-  for placement in placements {
+  for done, placement in placements {
+    invariant score == placements[..done].sum(each => each.score)
+    invariant positions.size == text_count
+      and positions.sum(used => used.size) == placements[..done].sum(each => each.positions.size)
+    invariant every at, used in positions { has_just(used, at, placements[..done]) }
+
     score += placement.score
     positions[placement.at].extend(placement.positions)
   }
 
   // A word never uses a character twice, so each repeat is an overlap.
-  for edit used in positions {
+  spec total = score
+  spec uses = positions.sum(used => used.size)
+  for done, edit used in positions {
+    invariant positions.size == text_count and positions.sum(each => each.size) <= uses
+    invariant score == total - overlap_penalty * (uses - positions.sum(each => each.size))
+    invariant every at, each in positions { has_just(each, at, placements) }
+    invariant every at in 0..done { rises(positions[at]) }
+
     use_count = used.size
     used.sort()
     used.dedup()
@@ -82,6 +156,24 @@ fn combined(placements: [Placement], text_count: Size) -> SearchAlignment {
   }
 
   SearchAlignment { score, positions }
+}
+
+// Whether just these words' characters are highlighted, and the score is the sum of theirs, less
+// the penalty for each use of a character after the first.
+spec fn SearchAlignment.combines(self, placements: [Placement]) -> Bool {
+  uses = placements.sum(placement => placement.positions.size)
+  overlaps = uses - @positions.sum(used => used.size)
+  overlaps >= 0
+    and @score == placements.sum(placement => placement.score) - overlap_penalty * overlaps
+    and every at, used in @positions { rises(used) and has_just(used, at, placements) }
+}
+
+// Whether these are the positions that the words use in one text.
+spec fn has_just(used: [Size], at: Int, placements: [Placement]) -> Bool {
+  every position: Size {
+    used.has(position)
+      == any placement in placements { placement.at == at and placement.positions.has(position) }
+  }
 }
 
 // An item that a search found. It's borrowed from the caller's list, where it's at `index`. There's
