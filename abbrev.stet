@@ -12,7 +12,7 @@ import ./alignment { Candidate }
 import ./scoring { fits, is_no_later, score_of, spells }
 import ./scoring { other_text_penalty, overlap_penalty }
 
-part search, proofs/abbrev
+part search, proofs/abbrev, proofs/search
 
 // A score, where higher is better, and the positions of the characters to highlight.
 pub type Alignment = alignment.Alignment

@@ -7,7 +7,7 @@
 
 must not panic
 
-import ./abbrev { CaseRule, Match, Query }
+import ./abbrev { CaseRule, Match, Query, Search, SearchMatch }
 
 // What a picker does on each keystroke. These claims are in terms of what was typed.
 fn pick<Item>(
@@ -68,4 +68,44 @@ pub fn pick_indexes(
   from items
 
   pick(typed, case_rule, items, text_of)
+}
+
+// What a picker that searches does on each keystroke.
+fn search<Item>(
+  typed: Str,
+  case_rule: CaseRule,
+  items: [Item],
+  texts_of: fn(Item) -> List<Text>,
+) -> List<SearchMatch<Item>> {
+  from items
+
+  // If nothing but white space is typed, every item is listed as given.
+  claim if typed.char_list().all(character => character.is_space()) {
+    result.size == items.size
+      and every place, found in result { identical(found.item, items[place]) }
+  }
+
+  Search(typed, case_rule).rank(items, texts_of)
+}
+
+pub fn search_products(
+  typed: Str,
+  case_rule: CaseRule,
+  items: [Product],
+  texts_of: fn(Product) -> List<Text>,
+) -> List<SearchMatch<Product>> {
+  from items
+
+  search(typed, case_rule, items, texts_of)
+}
+
+pub fn search_indexes(
+  typed: Str,
+  case_rule: CaseRule,
+  items: [Size],
+  texts_of: fn(Size) -> List<Text>,
+) -> List<SearchMatch<Size>> {
+  from items
+
+  search(typed, case_rule, items, texts_of)
 }

@@ -14,16 +14,32 @@ pub fn Search.new(typed: Str, case_rule: CaseRule = :ignore_ascii) -> Search {
   claim result.words.size == typed_words.size
     and every at, word in result.words { word.is_query_for(typed_words[at], case_rule) }
 
+  claim result.phrase.is_query_for(joined(typed_words), case_rule)
+  claim if typed.char_list().all(character => character.is_space()) { result.words.is_empty() } by {
+    white_space_has_no_words(typed.char_list())
+  }
+
   characters = typed.char_list()
   words = characters.split_where(character => character.is_space()).filter(word => word.size > 0)
   Search {
     words: words.map(word => Query { keys: case_rule.keys(word), case_rule }),
-    phrase: Query { keys: case_rule.keys(words.join([' '])), case_rule },
+    phrase: Query { keys: case_rule.keys(phrase_of(words)), case_rule },
   }
+}
+
+fn phrase_of(words: [[Char]]) -> List<Char> {
+  claim result == joined(words)
+
+  words.join([' '])
 }
 
 spec fn words_in(typed: [Char]) -> [[Char]] {
   typed.split_where(character => character.is_space()).filter(word => word.size > 0)
+}
+
+spec fn joined(words: [[Char]]) -> [Char] {
+  last = words.last() else return []
+  if words.size == 1 { last } else { joined(words[..words.size - 1]) + [' '] + last }
 }
 
 spec fn Query.is_query_for(self, typed: [Char], case_rule: CaseRule) -> Bool {
@@ -57,21 +73,46 @@ pub fn Search.align(self, texts: [Text]) -> SearchAlignment? {
     }
   }
 
+  // It's the words, each placed on its own, unless the phrase scores at least as much.
+  claim if result is some(found) {
+    @placements(texts) is some(placements) and {
+      apart = combined(placements, texts.size)
+      if @words.size >= 2 and @phrase.place(texts) is some(phrase) and phrase.score >= apart.score {
+        found.score == phrase.score and found.combines([phrase])
+      } else {
+        found == apart
+      }
+    }
+  }
+
+  claim if @words.is_empty() {
+    result is some(found) and found.score == 0 and every used in found.positions { used.is_empty() }
+  }
+
   // Beyond the scans in `matches`, a text is only read if there's something to highlight.
   claim if result is none or @words.is_empty() { Query.place never called }
 
   // No word is scored until all of them are known to match.
   if not @matches(texts) { return none }
 
-  var placements = List<Placement>()
-  for word in @words { placements.push(try word.place(texts)) }
-  apart = combined(placements, texts.size)
+  apart = combined(try @placements(texts), texts.size)
 
   if @words.size >= 2 and @phrase.place(texts) is some(phrase) and phrase.score >= apart.score {
     return combined([phrase], texts.size)
   }
 
   apart
+}
+
+fn Search.placements(self, texts: [Text]) -> List<Placement>? {
+  claim (result is not none) == @matches(texts)
+  claim if result is some(all) {
+    all.size == @words.size and every at, word in @words { word.place(texts) == all[at] }
+  }
+
+  var placements = List<Placement>()
+  for word in @words { placements.push(try word.place(texts)) }
+  placements
 }
 
 // Where a word goes: `at` is the index of its text, and the score allows for which text that is.
@@ -128,6 +169,12 @@ spec fn Placement.beats(self, other: Alignment, at: Int) -> Bool {
 fn combined(placements: [Placement], text_count: Size) -> SearchAlignment {
   proved require every placement in placements { placement.at < text_count }
   claim result.positions.size == text_count and result.combines(placements)
+  claim if placements.size == 1 and rises(placements[0].positions) {
+    result.score == placements[0].score
+      and result.positions[placements[0].at] == placements[0].positions
+  } by {
+    one_placement_is_kept(result, placements[0])
+  }
 
   var score: i128 = 0, positions = List.filled(text_count, List<Size>())
   for done, placement in placements {
@@ -195,12 +242,65 @@ pub fn Search.rank<Item>(
 ) -> List<SearchMatch<Item>> {
   from items
 
+  // Each result is one of the items, with its score and highlights.
+  claim every found in result { @is_match_in(items, texts_of, found) }
+
+  // No item that matches is left out.
+  claim every index, item in items {
+    if @matches(texts_of(item)) {
+      any found in result { found.index == index }
+    }
+  }
+
+  // Better scores come first, and ties keep their order. So no item is listed twice.
+  claim every later in 0..result.size {
+    every earlier in 0..later {
+      result[earlier].score > result[later].score
+        or (result[earlier].score == result[later].score
+          and result[earlier].index < result[later].index)
+    }
+  }
+
+  claim if @words.is_empty() {
+    result.size == items.size and every place, found in result { found.index == place }
+  }
+
   var matches = List<SearchMatch<Item>>()
   for index, item in items {
+    invariant if @words.is_empty() {
+      matches.size == index
+        and every place, found in matches { found.index == place and found.score == 0 }
+    }
+
     SearchAlignment { score, positions } = @align(texts_of(item)) else continue
     matches.push(SearchMatch { item, index, score, positions })
   }
 
   matches.sort_with((a, b) => a.score > b.score)
+  prove every later in 0..matches.size {
+    every earlier in 0..later { matches[earlier].score >= matches[later].score }
+  }
+
+  prove every later in 0..matches.size {
+    every earlier in 0..later {
+      if matches[earlier].score == matches[later].score {
+        matches[earlier].index < matches[later].index
+      }
+    }
+  }
+
   matches
+}
+
+spec fn Search.is_match_in<Item>(
+  self,
+  items: [Item],
+  texts_of: fn(Item) -> List<Text>,
+  found: SearchMatch<Item>,
+) -> Bool {
+  found.index < items.size
+    and identical(found.item, items[found.index])
+    and @align(texts_of(items[found.index])) is some(best)
+    and best.score == found.score
+    and best.positions == found.positions
 }
