@@ -109,3 +109,43 @@ pub fn search_indexes(
 
   search(typed, case_rule, items, texts_of)
 }
+
+// With one word, and one text for each item, a search ranks just as a query for that word does.
+pub fn one_word_ranks_as_a_query(
+  typed: Str,
+  word: Str,
+  case_rule: CaseRule,
+  names: [Text],
+) -> ProofOnly<Bool> {
+  proved require abbrev.words_in(typed.char_list()) == [word.char_list()]
+  claim result
+
+  by_search = Search(typed, case_rule)
+  by_query = Query(word, case_rule)
+  searched = by_search.rank(names, name => [name])
+  queried = by_query.rank(names, name => name)
+
+  prove every name in names {
+    by_search.matches([name]) == by_query.matches(name)
+      and if by_search.align([name]) is some(found) {
+        by_query.align(name) is some(best)
+          and found.score == best.score
+          and found.positions == [best.positions]
+      }
+  } by {
+    abbrev.one_word_is_a_query(by_search, by_query, word.char_list(), case_rule, name)
+  }
+
+  spec a = searched.map(found => (found.index, found.score))
+  spec b = queried.map(found => (found.index, i128(found.score)))
+  proof same_members_sorted(a, b, (x, y) => x.1 > y.1 or (x.1 == y.1 and x.0 < y.0))
+
+  proof_only(
+    searched.size == queried.size and every place,
+    found in searched {
+      found.index == queried[place].index
+        and found.score == queried[place].score
+        and found.positions == [queried[place].positions]
+    },
+  )
+}

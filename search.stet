@@ -10,11 +10,7 @@ pub type Search {
 
 // The words are split at white space before the case rule is applied, so it can't change them.
 pub fn Search.new(typed: Str, case_rule: CaseRule = :ignore_ascii) -> Search {
-  spec typed_words = words_in(typed.char_list())
-  claim result.words.size == typed_words.size
-    and every at, word in result.words { word.is_query_for(typed_words[at], case_rule) }
-
-  claim result.phrase.is_query_for(joined(typed_words), case_rule)
+  claim result.is_search_for(words_in(typed.char_list()), case_rule)
   claim if typed.char_list().all(character => character.is_space()) { result.words.is_empty() } by {
     white_space_has_no_words(typed.char_list())
   }
@@ -33,13 +29,19 @@ fn phrase_of(words: [[Char]]) -> List<Char> {
   words.join([' '])
 }
 
-spec fn words_in(typed: [Char]) -> [[Char]] {
+internal spec fn words_in(typed: [Char]) -> [[Char]] {
   typed.split_where(character => character.is_space()).filter(word => word.size > 0)
 }
 
 spec fn joined(words: [[Char]]) -> [Char] {
   last = words.last() else return []
   if words.size == 1 { last } else { joined(words[..words.size - 1]) + [' '] + last }
+}
+
+spec fn Search.is_search_for(self, words: [[Char]], case_rule: CaseRule) -> Bool {
+  @phrase.is_query_for(joined(words), case_rule)
+    and @words.size == words.size
+    and every at, word in @words { word.is_query_for(words[at], case_rule) }
 }
 
 spec fn Query.is_query_for(self, typed: [Char], case_rule: CaseRule) -> Bool {

@@ -23,3 +23,23 @@ proof fn one_placement_is_kept(found: SearchAlignment, placement: Placement) {
 
   sum_differs_at(found.positions, placement.at, each => each.size, _ => 0)
 }
+
+// A search for one word in one text gives what a query for that word does.
+pub proof fn one_word_is_a_query(
+  search: Search,
+  query: Query,
+  word: [Char],
+  case_rule: CaseRule,
+  text: Text,
+) {
+  require search.is_search_for([word], case_rule), query.is_query_for(word, case_rule)
+  claim search.matches([text]) == query.matches(text)
+  claim if search.align([text]) is some(found) {
+    query.align(text) is some(best)
+      and found.score == best.score
+      and found.positions == [best.positions]
+  }
+
+  prove search.words[0].keys == query.keys
+  prove identical(search.words[0], query)
+}
