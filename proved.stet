@@ -85,7 +85,43 @@ fn search<Item>(
       and every place, found in result { identical(found.item, items[place]) }
   }
 
+  // If the words, joined by single spaces, are an item's whole main text under the case rule, that
+  // item is listed, and no item with a longer main text is before it.
+  spec words = abbrev.words_in(typed.char_list())
+  claim every index, item in items {
+    if is_named(texts_of(item), words, case_rule) {
+      any found in result { found.index == index }
+    }
+  } by {
+    if is_named(texts_of(item), words, case_rule) {
+      abbrev.whole_main_text_matches(Search(typed, case_rule), words, case_rule, texts_of(item))
+    }
+  }
+
+  claim every later in 0..result.size {
+    every earlier in 0..later {
+      if is_named(texts_of(result[later].item), words, case_rule) {
+        main_size(texts_of(result[earlier].item)) <= main_size(texts_of(result[later].item))
+      }
+    }
+  } by {
+    own = texts_of(result[later].item)
+    other = texts_of(result[earlier].item)
+    if is_named(own, words, case_rule) and main_size(other) > main_size(own) {
+      abbrev.whole_main_text_wins(Search(typed, case_rule), words, case_rule, own, other)
+    }
+  }
+
   Search(typed, case_rule).rank(items, texts_of)
+}
+
+spec fn main_size(texts: [Text]) -> Int {
+  if texts.is_empty() { 0 } else { texts[0].char_list().size }
+}
+
+// Whether there's a main text, which isn't empty and is just these words.
+spec fn is_named(texts: [Text], words: [[Char]], case_rule: CaseRule) -> Bool {
+  main_size(texts) > 0 and case_rule.is_same_text(texts[0].char_list(), abbrev.joined(words))
 }
 
 pub fn search_products(

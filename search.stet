@@ -33,7 +33,7 @@ internal spec fn words_in(typed: [Char]) -> [[Char]] {
   typed.split_where(character => character.is_space()).filter(word => word.size > 0)
 }
 
-spec fn joined(words: [[Char]]) -> [Char] {
+internal spec fn joined(words: [[Char]]) -> [Char] {
   last = words.last() else return []
   if words.size == 1 { last } else { joined(words[..words.size - 1]) + [' '] + last }
 }
@@ -131,16 +131,18 @@ fn Query.place(self, texts: [Text]) -> Placement? {
   }
 
   claim every at, text in texts {
-    if @align(text) is some(other) and result is some(placed) { placed.beats(other, at) }
+    @align(text) returns _
+      and if @align(text) is some(other) { result is some(placed) and placed.beats(other, at) }
   }
 
   var best: Placement? = none
   for at, text in texts {
     invariant if best is some(placed) { placed.at < at }
     invariant every earlier in 0..at {
-      if @align(texts[earlier]) is some(other) {
-        best is some(placed) and placed.beats(other, earlier)
-      }
+      @align(texts[earlier]) returns _
+        and if @align(texts[earlier]) is some(other) {
+          best is some(placed) and placed.beats(other, earlier)
+        }
     }
 
     Alignment { score, positions } = @align(text) else continue

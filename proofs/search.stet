@@ -43,3 +43,145 @@ pub proof fn one_word_is_a_query(
   prove search.words[0].keys == query.keys
   prove identical(search.words[0], query)
 }
+
+// Typing an item's whole main text has to put it before any item whose main text is longer,
+// whatever that one's other texts are. This checks the weights against that harm, whatever they're
+// changed to.
+pub proof fn whole_main_text_wins(
+  search: Search,
+  words: [[Char]],
+  case_rule: CaseRule,
+  own: [Text],
+  longer: [Text],
+) {
+  require search.is_search_for(words, case_rule), words.size > 0
+  require own.size > 0, case_rule.is_same_text(own[0].char_list(), joined(words))
+  require longer.size > 0, longer[0].char_list().size > own[0].char_list().size > 0
+  claim if search.align(own) is some(found) and search.align(longer) is some(other) {
+    other.score < found.score
+  }
+
+  whole_main_text_earns_full_marks(search, words, case_rule, own)
+  longer_main_text_earns_less(search, words, case_rule, longer)
+}
+
+// Like every claim, this leaves out a case rule that panics or hangs.
+internal spec fn CaseRule.is_same_text(self, a: [Char], b: [Char]) -> Bool {
+  @keys(a) returns _
+    and a.size == b.size
+    and every at, character in a { @equates(character, b[at]) }
+}
+
+spec fn full_marks(size: Int) -> Int { size * scoring.run_bonus + scoring.whole_text_bonus }
+
+proof fn whole_main_text_earns_full_marks(
+  search: Search,
+  words: [[Char]],
+  case_rule: CaseRule,
+  texts: [Text],
+) {
+  require search.is_search_for(words, case_rule), words.size > 0
+  require texts.size > 0, case_rule.is_same_text(texts[0].char_list(), joined(words))
+  require joined(words).size > 0
+  claim if search.align(texts) is some(found) { found.score >= full_marks(joined(words).size) }
+
+  spec main = texts[0].char_list()
+  prove case_rule.keys(main) == search.phrase.keys
+  fits_itself(search.phrase.keys, 0)
+  if search.phrase.align(texts[0]) is some(best) { one_run_earns_full_marks(main, best.positions) }
+  if words.size == 1 {
+    prove search.words[0].keys == search.phrase.keys
+    prove identical(search.words[0], search.phrase)
+  }
+}
+
+proof fn longer_main_text_earns_less(
+  search: Search,
+  words: [[Char]],
+  case_rule: CaseRule,
+  texts: [Text],
+) {
+  require search.is_search_for(words, case_rule), words.size > 0
+  require texts.size > 0, texts[0].char_list().size > joined(words).size
+  claim if search.align(texts) is some(found) { found.score < full_marks(joined(words).size) }
+
+  placed_earns_at_most_full_marks(search.phrase, texts)
+  if search.placements(texts) is some(placements) {
+    prove every at, placement in placements { placement.score <= full_marks(words[at].size) } by {
+      placed_earns_at_most_full_marks(search.words[at], texts)
+    }
+
+    placed_earns_at_most_full_marks(search.words[0], texts)
+    a_space_earns_more_than_a_whole_word(placements, words)
+  }
+}
+
+proof fn placed_earns_at_most_full_marks(word: Query, texts: [Text]) {
+  require texts.size > 0
+  claim if word.place(texts) is some(placed) {
+    placed.score <= full_marks(word.keys.size)
+      and if texts[0].char_list().size > word.keys.size {
+        placed.score < full_marks(word.keys.size)
+      }
+  }
+
+  if word.place(texts) is some(placed) {
+    earns_at_most_full_marks(texts[placed.at].char_list(), placed.positions)
+  }
+}
+
+// Each word may be a whole text, but a phrase earns more than that for each of its spaces.
+proof fn a_space_earns_more_than_a_whole_word(placements: [Placement], words: [[Char]]) {
+  require placements.size == words.size > 0
+  require every at, placement in placements { placement.score <= full_marks(words[at].size) }
+  decreases words.size
+  claim placements.sum(placement => placement.score)
+    <= full_marks(joined(words).size) - (words.size - 1)
+
+  last = words.size - 1
+  if last > 0 {
+    a_space_earns_more_than_a_whole_word(placements[..last], words[..last])
+  }
+}
+
+// An item whose main text is the whole phrase has each of the words.
+pub proof fn whole_main_text_matches(
+  search: Search,
+  words: [[Char]],
+  case_rule: CaseRule,
+  texts: [Text],
+) {
+  require search.is_search_for(words, case_rule)
+  require texts.size > 0, case_rule.is_same_text(texts[0].char_list(), joined(words))
+  claim search.matches(texts)
+
+  spec keys = case_rule.keys(texts[0].char_list())
+  prove keys == search.phrase.keys
+  prove every at, word in search.words { fits(word.keys, keys, 0, 0) } by {
+    spec start = if at == 0 { 0 } else { joined(words[..at]).size + 1 }
+    word_is_in_phrase(words, at, start)
+    a_run_fits(word.keys, keys, start, 0)
+    alignment.fits_earlier(word.keys, keys, 0, 0, start)
+  }
+}
+
+proof fn word_is_in_phrase(words: [[Char]], at: Int, start: Int) {
+  require 0 <= at < words.size, start == if at == 0 { 0 } else { joined(words[..at]).size + 1 }
+  decreases words.size
+  claim start + words[at].size <= joined(words).size
+  claim every offset, character in words[at] { joined(words)[start + offset] == character }
+
+  if at < words.size - 1 {
+    prove words[..words.size - 1][..at] == words[..at]
+    word_is_in_phrase(words[..words.size - 1], at, start)
+  }
+}
+
+proof fn a_run_fits(query: [Char], keys: [Char], start: Int, letter: Int) {
+  require 0 <= letter, 0 <= start, start + query.size <= keys.size
+  require every offset, key in query { keys[start + offset] == key }
+  decreases query.size - letter
+  claim fits(query, keys, letter, start + letter)
+
+  if letter < query.size { a_run_fits(query, keys, start, letter + 1) }
+}
