@@ -62,3 +62,29 @@ STET
 
 stet prove --thorough
 test "$(stet run)" = "[4]"
+
+# A search can't panic either, and its positions suit `spans`.
+cat >src/main.stet <<'STET'
+import local/abbrev { Search }
+
+fn lower(character: Char) -> Char { character.lower_ascii() }
+
+fn span_counts(typed: Str, items: [List<Text>]) -> List<Int> {
+  claim never panics
+
+  var counts = List<Int>()
+  for found in Search(typed, :fold(lower)).rank(items, texts => texts) {
+    for at, text in found.item {
+      // allow(slow-guard): spans goes through the text anyway.
+      counts.push(abbrev.spans(text, found.positions[at]).size)
+    }
+  }
+
+  counts
+}
+
+fn main() { Console.print("{span_counts("acme milk", [["Whole Milk", "Acme"]])}") }
+STET
+
+stet prove --thorough
+test "$(stet run)" = "[2, 1]"
