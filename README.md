@@ -42,6 +42,44 @@ A `Match` has the `item`, which is borrowed from your list, its `index` there, i
 `spans` and don't slice the text by them. If several alignments score best, you get the earliest:
 the one with the lower position where they first differ.
 
+## Searching by words
+Use a `Query` if each item has one text, and what's typed is one abbreviation whose order and spaces
+matter, as in a command palette. Use a `Search` if people type words in the order that they think of
+them, or if an item has several texts, such as a name, a brand and a code.
+
+```stet
+import local/abbrev { Search }
+
+data Product { name: Text, brand: Text }
+
+fn main() {
+  products = [
+    Product { name: "Whole Milk", brand: "Acme" },
+    Product { name: "Milk", brand: "Zenith" },
+    Product { name: "Acme Milk", brand: "" },
+  ]
+
+  for found in Search("acme milk").rank(products, product => [product.name, product.brand]) {
+    Console.print("{found.item.name}: {found.score} {found.positions}")
+  }
+}
+```
+```text
+Acme Milk: 296 [[0, 1, 2, 3, 4, 5, 6, 7, 8], []]
+Whole Milk: 244 [[6, 7, 8, 9], [0, 1, 2, 3]]
+```
+
+| Call | What it does |
+|-|-|
+| `Search(typed)`, `Search(typed, case_rule)` | Splits what was typed into words at Unicode white space, whatever the case rule. White space at the ends, or repeated, changes nothing. |
+| `search.rank(items, texts_of)` | Returns a `SearchMatch` for each item that matches, best first, with ties in the order given. `texts_of` is called once for each item, and gives its main text first. With no words, every item comes back, with a score of 0 and no highlights. |
+| `search.align(texts)` | Returns the `score` and `positions` for one item's texts, or none if they don't match. |
+| `search.matches(texts)` | Says whether each word matches at least one of the texts, as a query would. A word never runs from one text into the next, but words may overlap. |
+
+A `SearchMatch` has the same fields as a `Match`, but its `positions` has a list for each text, in
+their order. Each list rises and may be empty, and `spans(texts[n], found.positions[n])` draws it.
+Its `score` is an `i128`, so that no number of words can overflow it.
+
 ## Case
 | Rule | Two characters match if |
 |-|-|
@@ -80,6 +118,14 @@ counts as a capital, and a letter that has no case counts as small. It follows t
   before a small letter, and `线` doesn't.
 - The S of `BEN'S` and the L of `URLs` start words.
 
+A search is scored in three steps:
+1. Each word is placed on its own. In each text it has a query's best alignment and score, less 16
+   in any text but the first. It goes to the text where that's highest, or the earliest that ties.
+2. The item's score is the sum of its words' scores, less 32 each time that a word uses a character
+   that another has already used. Its highlights are all of its words' characters.
+3. Two or more words are also joined by single spaces, in the order typed, and placed as one word
+   is. If that phrase scores at least as much, the item has its score and highlights instead.
+
 ## Cost
 An item that doesn't match costs a call of `text_of` and one scan. One that does takes time in
 proportion to its length times the query's. While it's being scored, it takes up to that many bytes,
@@ -88,6 +134,11 @@ matches are then sorted. There's no limit on either length, so set your own if s
 
 In bench/main.stet, a million names of four words took 0.05 s if none matched, and 0.3 s if nearly
 all did. A query of 1,000 characters that matched everywhere in a text of a million took 6 s and 1 GB.
+
+In a search, an item that doesn't match costs a call of `texts_of` and at most one scan of its texts
+for each word. One that does takes time in proportion to its texts' total length times the length
+typed, where an empty text counts as one character. With no words, no text is read. A search for two
+words in a million items of two texts took 0.1 s if few matched, and 1 s if all did.
 
 ## What's proved
 - A text matches exactly when the query is a subsequence of it, with characters compared as the
@@ -109,12 +160,25 @@ all did. A query of 1,000 characters that matched everywhere in a text of a mill
 - The package's own code never panics or loops forever, as long as the positions that you give
   `spans` are inside its text. No index is out of range, and no score overflows.
 
+For a search:
+- Its words are the stretches between white space, and an item matches exactly when each of them
+  matches one of its texts.
+- The score and the highlights are those that the three steps give. There's a list of positions for
+  each text, and each rises and lies inside its text.
+- A ranking has each matching item once, with that score and those highlights, and no other item.
+  Better scores come first, and ties keep their order. With no words, it has everything as given,
+  with a score of 0 and no highlights.
+- For a list of names, a search for one word gives the same order, scores and highlights as a query.
+- If there are words, and joined by single spaces they're an item's whole main text under the case
+  rule, that item is listed, and no item with a longer main text is before it.
+- No word is scored in an item's texts unless all of them match.
+
 ### Where the proofs stop
-- **Item types.** Stet proves generic code one type at a time. proved.stet proves the ranking for
-  every `text_of` that has no side effects, on indexes and on a record that can't be copied or
-  compared. `rank` can't look inside an item, so its type shouldn't matter, but Stet doesn't check
-  that argument. To have it proved for your own type, put a claim on your function that calls
-  `rank`.
+- **Item types.** Stet proves generic code one type at a time. proved.stet proves both rankings for
+  every `text_of` or `texts_of` that has no side effects, on indexes and on a record that can't be
+  copied or compared. `rank` can't look inside an item, so its type shouldn't matter, but Stet
+  doesn't check that argument. To have it proved for your own type, put a claim on your function
+  that calls `rank`.
 - **Panics.** A long enough query and text still run out of memory (see Cost), and your `text_of` or
   `:fold` function may panic or hang. `spans` checks its positions at run time. To prove that your
   own call can't panic, write `claim never panics` in its function, as slow/importer.sh does. If
@@ -127,8 +191,12 @@ all did. A query of 1,000 characters that matched everywhere in a text of a mill
 
 ### What's only tested
 - That scoring.stet and word_rules.stet say what this page does. tests/model.tests compares the
-  package with a separate model, which tries every alignment and knows each kind of character.
-- That `text_of` is called once for each item, and ranking with one that has side effects.
+  package with a separate model, which tries every alignment, knows each kind of character and
+  follows a search's three steps.
+- That `text_of` or `texts_of` is called once for each item, and ranking with one that has side
+  effects.
+- That the standard library's white space is Unicode's, and that a search with no words reads no
+  text.
 - Which pieces `spans` returns.
 - How much time and memory a call takes. test/large.stet runs inputs that would take far too long if
   that grew much faster than Cost says.
