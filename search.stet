@@ -91,8 +91,11 @@ pub fn Search.align(self, texts: [Text]) -> SearchAlignment? {
     result is some(found) and found.score == 0 and every used in found.positions { used.is_empty() }
   }
 
-  // Beyond the scans in `matches`, a text is only read if there's something to highlight.
-  claim if result is none or @words.is_empty() { Query.place never called }
+  // Beyond the scans in `matches`, a text is only folded and scored if there's something to
+  // highlight.
+  claim if result is none or @words.is_empty() {
+    CaseRule.keys never called and Candidate.best never called
+  }
 
   // No word is scored until all of them are known to match.
   if not @matches(texts) { return none }
