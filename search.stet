@@ -141,6 +141,8 @@ fn Query.place(self, texts: [Text]) -> Placement? {
   var best: Placement? = none
   for at, text in texts {
     invariant if best is some(placed) { placed.at < at }
+
+    // The best so far beats each text that has been tried.
     invariant every earlier in 0..at {
       @align(texts[earlier]) returns _
         and if @align(texts[earlier]) is some(other) {
@@ -185,10 +187,8 @@ fn combined(placements: [Placement], text_count: Size) -> SearchAlignment {
 
   var score: i128 = 0, positions = List.filled(text_count, List<Size>())
   for done, placement in placements {
-    invariant score == placements[..done].sum(each => each.score)
     invariant positions.size == text_count
       and positions.sum(used => used.size) == placements[..done].sum(each => each.positions.size)
-    invariant every at, used in positions { has_just(used, at, placements[..done]) }
 
     score += placement.score
     positions[placement.at].extend(placement.positions)

@@ -17,11 +17,6 @@ proof fn one_placement_is_kept(found: SearchAlignment, placement: Placement) {
 
   spec used = found.positions[placement.at]
   same_members_sorted(used, placement.positions, (a, b) => a < b)
-  prove every at, other in found.positions { at == placement.at or other.size == 0 } by {
-    if other.size > 0 { prove other.has(other[0]) }
-  }
-
-  sum_differs_at(found.positions, placement.at, each => each.size, _ => 0)
 }
 
 // A search for one word in one text gives what a query for that word does.
@@ -41,7 +36,6 @@ pub proof fn one_word_is_a_query(
   }
 
   prove search.words[0].keys == query.keys
-  prove identical(search.words[0], query)
 }
 
 // Typing an item's whole main text has to put it before any item whose main text is longer,
@@ -89,10 +83,7 @@ proof fn whole_main_text_earns_full_marks(
   prove case_rule.keys(main) == search.phrase.keys
   fits_itself(search.phrase.keys, 0)
   if search.phrase.align(texts[0]) is some(best) { one_run_earns_full_marks(main, best.positions) }
-  if words.size == 1 {
-    prove search.words[0].keys == search.phrase.keys
-    prove identical(search.words[0], search.phrase)
-  }
+  if words.size == 1 { prove search.words[0].keys == search.phrase.keys }
 }
 
 proof fn longer_main_text_earns_less(
@@ -107,11 +98,11 @@ proof fn longer_main_text_earns_less(
 
   placed_earns_at_most_full_marks(search.phrase, texts)
   if search.placements(texts) is some(placements) {
+    // At best, each word is one of the other texts.
     prove every at, placement in placements { placement.score <= full_marks(words[at].size) } by {
       placed_earns_at_most_full_marks(search.words[at], texts)
     }
 
-    placed_earns_at_most_full_marks(search.words[0], texts)
     a_space_earns_more_than_a_whole_word(placements, words)
   }
 }
@@ -123,10 +114,6 @@ proof fn placed_earns_at_most_full_marks(word: Query, texts: [Text]) {
       and if texts[0].char_list().size > word.keys.size {
         placed.score < full_marks(word.keys.size)
       }
-  }
-
-  if word.place(texts) is some(placed) {
-    earns_at_most_full_marks(texts[placed.at].char_list(), placed.positions)
   }
 }
 
@@ -156,7 +143,6 @@ pub proof fn whole_main_text_matches(
   claim search.matches(texts)
 
   spec keys = case_rule.keys(texts[0].char_list())
-  prove keys == search.phrase.keys
   prove every at, word in search.words { fits(word.keys, keys, 0, 0) } by {
     spec start = if at == 0 { 0 } else { joined(words[..at]).size + 1 }
     word_is_in_phrase(words, at, start)
@@ -171,10 +157,7 @@ proof fn word_is_in_phrase(words: [[Char]], at: Int, start: Int) {
   claim start + words[at].size <= joined(words).size
   claim every offset, character in words[at] { joined(words)[start + offset] == character }
 
-  if at < words.size - 1 {
-    prove words[..words.size - 1][..at] == words[..at]
-    word_is_in_phrase(words[..words.size - 1], at, start)
-  }
+  if at < words.size - 1 { word_is_in_phrase(words[..words.size - 1], at, start) }
 }
 
 proof fn a_run_fits(query: [Char], keys: [Char], start: Int, letter: Int) {
