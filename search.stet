@@ -190,6 +190,9 @@ fn combined(placements: [Placement], text_count: Size) -> SearchAlignment {
     invariant positions.size == text_count
       and positions.sum(used => used.size) == placements[..done].sum(each => each.positions.size)
 
+    // The package's own proof can do without this, but a user's `claim never panics` can't.
+    invariant every at, used in positions { has_just(used, at, placements[..done]) }
+
     score += placement.score
     positions[placement.at].extend(placement.positions)
   }
