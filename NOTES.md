@@ -1,9 +1,9 @@
 # Notes
 
 ## Open questions
-- Should a search favor an item whose main text is just what was typed, odd white space and all? Here
-  it doesn't, since that white space has to change nothing. So rule 13 takes the place of rule 6, and
-  a search for "a  b", with two spaces, puts "a b c" (96) before "a  b" (91).
+- Should shorter first sort the items by length when nothing is typed? They all tie at 0 then, so its
+  ticket's words would. Here it doesn't, since the ticket doesn't name rules 5 and 11, which keep the
+  order given, or rules 7 and 14, by which no text is read.
 
 ## Rules that must always hold
 ### For a query
@@ -12,8 +12,9 @@
 2. The highlighted letters spell what I typed, in order.
 3. An item's score is the score of its highlighted letters, and no other way to highlight it scores
    more.
-4. Better scores come first, and items that tie stay in the order that I gave them.
-5. If I've typed nothing, I get every item, in the order that I gave them.
+4. Better scores come first, however long their texts are. Items that tie stay in the order that I
+   gave them, unless I ask for shorter first (rule 15).
+5. If I've typed nothing, I get every item, in the order that I gave them, even with shorter first.
 6. If I've typed something, and it's an item's whole text, no longer item comes before that one.
    An item whose text is empty gets no such place, since rule 5 applies.
 7. An item that doesn't match costs one scan of its text. One that does costs at most its length
@@ -32,10 +33,16 @@ Rule 4 holds here too.
    much, the item has its score and highlights instead.
 10. I get a list of positions for each of an item's texts. Each rises, and is inside its text.
 11. If I've typed no words, I get every item in the order that I gave them, with a score of 0 and no
-    highlights, even one that has no texts.
+    highlights, even one that has no texts, and even with shorter first.
 12. With one word, and one text for each item, I get a query's order, scores and highlights.
 13. If my words, joined by single spaces, are an item's whole main text, no item with a longer main
     text comes before it. An empty main text gets no such place, since rule 11 applies.
 14. An item's texts are asked for once. One that doesn't match costs at most one scan of them for
     each word. One that does costs in proportion to their total length times the length that I
     typed. With no words, no text is read.
+
+### For shorter first, with a query or a search
+15. Among items with the same score, the one whose text has fewer characters (code points) comes
+    first, unless rule 5 or 11 applies. In a search only the main text counts, wherever the words
+    were placed. Items with the same score and length stay in the order that I gave them.
+16. Asking for it never changes which items I get, or any item's index, score or highlights.
