@@ -80,6 +80,9 @@ A `SearchMatch` has the same fields as a `Match`, but its `positions` has a list
 their order. Each list rises and may be empty, and `spans(texts[n], found.positions[n])` draws it.
 Its `score` is an `i128`, so that no number of words can overflow it.
 
+Odd white space in a main text earns it no place in a search, even if it was typed that way. So a
+search for `"a  b"`, with two spaces, puts `"a b c"` (96) before `"a  b"` (91).
+
 ## Case
 | Rule | Two characters match if |
 |-|-|
