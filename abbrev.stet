@@ -142,9 +142,19 @@ pub inline fn Query.align(self, text: Str) -> Alignment? {
 // count the characters of its text from 0, and not the bytes.
 pub data Match<Item> { item: read Item, index: Size, score: Int, positions: List<Size> }
 
-// Returns the items that match, best first. Those that tie keep their order, so an empty query
-// returns them all as given. `text_of` is called once for each item.
-pub fn Query.rank<Item>(self, items: [Item], text_of: fn(Item) -> Text) -> List<Match<Item>> {
+// Says how to order items that have the same score.
+pub type TieRule =
+  | as_given       // They keep their order.
+  | shorter_first  // Texts with fewer characters come first, and those as long keep their order.
+
+// Returns the items that match, best first, and those that tie go by the tie rule. An empty query
+// returns them all as given, whatever that rule. `text_of` is called once for each item.
+pub fn Query.rank<Item>(
+  self,
+  items: [Item],
+  text_of: fn(Item) -> Text,
+  tie_rule: TieRule = :as_given,
+) -> List<Match<Item>> {
   from items
 
   // Each result is one of the items, with its best alignment.
@@ -161,12 +171,24 @@ pub fn Query.rank<Item>(self, items: [Item], text_of: fn(Item) -> Text) -> List<
     }
   }
 
-  // Better scores come first, and ties keep their order. So no item is listed twice.
+  // Better scores come first, whatever the tie rule.
+  claim every later in 0..result.size {
+    every earlier in 0..later { result[earlier].score >= result[later].score }
+  }
+
+  // A tie goes to the shorter text if that was asked for, and otherwise to the earlier item. So no
+  // item is listed twice.
   claim every later in 0..result.size {
     every earlier in 0..later {
-      result[earlier].score > result[later].score
-        or (result[earlier].score == result[later].score
-          and result[earlier].index < result[later].index)
+      if result[earlier].score == result[later].score {
+        length = text_of(items[result[earlier].index]).char_count()
+        later_length = text_of(items[result[later].index]).char_count()
+        if tie_rule is :shorter_first and not @keys.is_empty() and length != later_length {
+          length < later_length
+        } else {
+          result[earlier].index < result[later].index
+        }
+      }
     }
   }
 
@@ -174,6 +196,10 @@ pub fn Query.rank<Item>(self, items: [Item], text_of: fn(Item) -> Text) -> List<
     result.size == items.size and every place, found in result { found.index == place }
   }
 
+  is_by_length = tie_rule is :shorter_first and not @keys.is_empty()
+
+  // Each match's length, at its item's index. A caller who doesn't need them doesn't pay for them.
+  var lengths = List.filled(if is_by_length { items.size } else { 0 }, 0)
   var matches = List<Match<Item>>()
   for index, item in items {
     invariant if @keys.is_empty() {
@@ -181,23 +207,15 @@ pub fn Query.rank<Item>(self, items: [Item], text_of: fn(Item) -> Text) -> List<
         and every place, found in matches { found.index == place and found.score == 0 }
     }
 
-    Alignment { score, positions } = @align(text_of(item)) else continue
+    text = text_of(item)
+    Alignment { score, positions } = @align(text) else continue
+    if is_by_length { lengths[index] = text.char_count() }
     matches.push(Match { item, index, score, positions })
   }
 
+  // Sorts are stable, so the second leaves its ties as the first ordered them.
+  if is_by_length { matches.sort_by_int(found => lengths[found.index]) }
   matches.sort_with((a, b) => a.score > b.score)
-  prove every later in 0..matches.size {
-    every earlier in 0..later { matches[earlier].score >= matches[later].score }
-  }
-
-  prove every later in 0..matches.size {
-    every earlier in 0..later {
-      if matches[earlier].score == matches[later].score {
-        matches[earlier].index < matches[later].index
-      }
-    }
-  }
-
   matches
 }
 

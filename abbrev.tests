@@ -139,6 +139,50 @@ test "each item's text is asked for once" {
   expect asked == [21, 3, 1]
 }
 
+// Each result's index and score.
+fn shorter_first(query: Query, names: [Text]) -> List<(Size, Int)> {
+  query.rank(names, name => name, :shorter_first).map(found => (found.index, found.score))
+}
+
+test "a tie only goes to the shorter text if that's asked for" {
+  names: List<Text> = ["Apple Juice", "Apple Pie", "Pear", "Apple"]
+  matches = Query("appl").rank(names, name => name, :shorter_first)
+  expect matches.map(found => found.item) == ["Apple", "Apple Pie", "Apple Juice"]
+  expect matches.map(found => found.index) == [3, 1, 0]
+  expect matches.all(found => found.score == 128 and found.positions == [0, 1, 2, 3])
+  expect Query("appl").rank(names, name => name).map(found => found.index) == [0, 1, 3]
+}
+
+test "a better score comes first, however long its text is" {
+  expect shorter_first(Query("mil"), ["Oat Milk", "Milk Chocolate", "Family", "Milk"])
+    == [(3, 96), (1, 96), (0, 92), (2, 60)]
+}
+
+test "items with the same score and length keep their order" {
+  expect shorter_first(Query("tea"), ["Tea Cakes", "Tea Pots", "Tea Bags", "Tea Cups"])
+    == [(1, 96), (2, 96), (3, 96), (0, 96)]
+}
+
+test "length counts characters, and not bytes or graphemes" {
+  expect shorter_first(Query("caf"), ["Cafe\u{301}", "Cafes", "Caf\u{e9}", "Cafe"])
+    == [(2, 96), (3, 96), (0, 96), (1, 96)]
+}
+
+test "an empty query returns everything as given, even with shorter first" {
+  expect shorter_first(Query(""), ["Milk", "", "Tea"]) == [(0, 0), (1, 0), (2, 0)]
+}
+
+test "shorter first asks for each item's text once" {
+  var asked = List<Int>()
+  matches = Query("1").rank([100, 3, 10], number => {
+    asked.push(number)
+    "{number}"
+  }, :shorter_first)
+
+  expect asked == [100, 3, 10]
+  expect matches.map(found => found.index) == [2, 0]
+}
+
 fn bracketed(text: Str, highlighted: [Size]) -> Text {
   spans(text, highlighted)
     .map(span => if span.is_highlighted { "[{span.text}]" } else { "{span.text}" })

@@ -1,7 +1,7 @@
 // Compares the package with a model that tries every alignment. The model shares no code with the
 // package, and only knows the few characters of `Letter`.
 
-import abbrev { Alignment, CaseRule, Query, Search, SearchAlignment }
+import abbrev { Alignment, CaseRule, Query, Search, SearchAlignment, TieRule }
 import unicode
 
 type Kind = capital | small | number | mark | apostrophe | other
@@ -186,27 +186,46 @@ test "a ranking goes by the texts that it was handed" (
   rule: Rule,
 ) {
   query = query_for(typed, rule)
+  tie_rule = each(TieRule.all)
   var asked = 0
   matches = query.rank(List.filled(names.size, 0.5), _ => {
     asked += 1
     written(names[asked - 1])
-  })
+  }, tie_rule)
 
-  expected = query.rank(names, name => written(name))
+  expected = query.rank(names, name => written(name), tie_rule)
   expect asked == names.size
   expect matches.map(found => (found.index, found.score, found.positions))
     == expected.map(found => (found.index, found.score, found.positions))
 }
 
+// What an item is ranked by.
+data Standing { score: i128, length: Size }
+
+// Whether an item stays before one that was given later.
+fn stays_before(earlier: Standing, later: Standing, tie_rule: TieRule, has_typed: Bool) -> Bool {
+  if earlier.score != later.score { return earlier.score > later.score }
+  tie_rule == :as_given or not has_typed or earlier.length <= later.length
+}
+
 test "a ranking agrees with the model" (typed: Typed, names: List<Name>, rule: Rule) {
-  // Each match goes after all the earlier ones that score at least as much.
+  tie_rule = each(TieRule.all)
   var expected = List<(Int, Alignment)>()
   for index, name in names {
     best = best_of_all(typed, name, rule) else continue
-    expected.insert(expected.count(((_, other)) => other.score >= best.score), (index, best))
+    place = expected.count(
+      ((earlier, other)) => stays_before(
+        Standing { score: other.score, length: names[earlier].size },
+        Standing { score: best.score, length: name.size },
+        tie_rule,
+        has_typed: not typed.is_empty(),
+      )
+    )
+
+    expected.insert(place, (index, best))
   }
 
-  matches = query_for(typed, rule).rank(names, name => written(name))
+  matches = query_for(typed, rule).rank(names, name => written(name), tie_rule)
   expect matches.size == expected.size
   for place, (index, best) in expected {
     found = matches[place]
