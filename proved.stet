@@ -7,7 +7,7 @@
 
 must not panic
 
-import ./abbrev { CaseRule, Match, Query, Search, SearchMatch }
+import ./abbrev { CaseRule, Match, Query, Search, SearchMatch, main_size }
 
 // What a picker does on each keystroke. These claims are in terms of what was typed.
 fn pick<Item>(
@@ -113,10 +113,6 @@ fn search<Item>(
   }
 
   Search(typed, case_rule).rank(items, texts_of)
-}
-
-spec fn main_size(texts: [Text]) -> Int {
-  if texts.is_empty() { 0 } else { texts[0].char_list().size }
 }
 
 // Whether there's a main text, which isn't empty and is just these words.

@@ -242,13 +242,14 @@ pub data SearchMatch<Item> {
   positions: List<List<Size>>,
 }
 
-// Returns the items that match, best first. Those that tie keep their order, so a search with no
-// words returns them all as given. `texts_of` is called once for each item, and gives its main text
-// first.
+// Returns the items that match, best first, and those that tie go by the tie rule, which only looks
+// at their main texts. A search with no words returns them all as given, whatever that rule.
+// `texts_of` is called once for each item, and gives its main text first.
 pub fn Search.rank<Item>(
   self,
   items: [Item],
   texts_of: fn(Item) -> List<Text>,
+  tie_rule: TieRule = :as_given,
 ) -> List<SearchMatch<Item>> {
   from items
 
@@ -262,12 +263,24 @@ pub fn Search.rank<Item>(
     }
   }
 
-  // Better scores come first, and ties keep their order. So no item is listed twice.
+  // Better scores come first, whatever the tie rule.
+  claim every later in 0..result.size {
+    every earlier in 0..later { result[earlier].score >= result[later].score }
+  }
+
+  // A tie goes to the shorter main text if that was asked for, and otherwise to the earlier item.
+  // So no item is listed twice.
   claim every later in 0..result.size {
     every earlier in 0..later {
-      result[earlier].score > result[later].score
-        or (result[earlier].score == result[later].score
-          and result[earlier].index < result[later].index)
+      if result[earlier].score == result[later].score {
+        length = main_size(texts_of(items[result[earlier].index]))
+        later_length = main_size(texts_of(items[result[later].index]))
+        if tie_rule is :shorter_first and not @words.is_empty() and length != later_length {
+          length < later_length
+        } else {
+          result[earlier].index < result[later].index
+        }
+      }
     }
   }
 
@@ -275,6 +288,9 @@ pub fn Search.rank<Item>(
     result.size == items.size and every place, found in result { found.index == place }
   }
 
+  // Ties are broken as in `Query.rank`.
+  is_by_length = tie_rule is :shorter_first and not @words.is_empty()
+  var lengths = List.filled(if is_by_length { items.size } else { 0 }, 0)
   var matches = List<SearchMatch<Item>>()
   for index, item in items {
     invariant if @words.is_empty() {
@@ -282,24 +298,21 @@ pub fn Search.rank<Item>(
         and every place, found in matches { found.index == place and found.score == 0 }
     }
 
-    SearchAlignment { score, positions } = @align(texts_of(item)) else continue
+    texts = texts_of(item)
+    SearchAlignment { score, positions } = @align(texts) else continue
+
+    // An item that has matched a word has a main text.
+    if is_by_length { lengths[index] = texts[0].char_count() }
     matches.push(SearchMatch { item, index, score, positions })
   }
 
+  if is_by_length { matches.sort_by_int(found => lengths[found.index]) }
   matches.sort_with((a, b) => a.score > b.score)
-  prove every later in 0..matches.size {
-    every earlier in 0..later { matches[earlier].score >= matches[later].score }
-  }
-
-  prove every later in 0..matches.size {
-    every earlier in 0..later {
-      if matches[earlier].score == matches[later].score {
-        matches[earlier].index < matches[later].index
-      }
-    }
-  }
-
   matches
+}
+
+internal spec fn main_size(texts: [Text]) -> Int {
+  if texts.is_empty() { 0 } else { texts[0].char_list().size }
 }
 
 spec fn Search.is_match_in<Item>(

@@ -225,3 +225,59 @@ test "items may be of any type, and their texts are asked for once" {
   expect asked == [41, 42]
   expect matches.size == 1 and matches[0].item.name == "Tea" and matches[0].index == 1
 }
+
+fn shorter_results(search: Search, items: [List<Text>]) -> List<(Size, i128, List<List<Size>>)> {
+  matches = search.rank(items, texts => texts, :shorter_first)
+  matches.map(found => (found.index, found.score, found.positions))
+}
+
+test "a search's tie only goes to the shorter main text if that's asked for" {
+  items: List<List<Text>> = [
+    ["Skimmed Milk", "Acme"],
+    ["Oat Milk", "Acme", "5012345678900"],
+    ["Soy Milk", "Acme"],
+  ]
+  expect shorter_results(Search("milk acme"), items) == [
+    (1, 244, [[4, 5, 6, 7], [0, 1, 2, 3], []]),
+    (2, 244, [[4, 5, 6, 7], [0, 1, 2, 3]]),
+    (0, 244, [[8, 9, 10, 11], [0, 1, 2, 3]]),
+  ]
+  expect results(Search("milk acme"), items).map(((index, _, _)) => index) == [0, 1, 2]
+}
+
+test "the main text's length counts, even if it's empty or has none of the words" {
+  items: List<List<Text>> = [["Butter", "Acme Co"], ["Tea", "Acme Trading"], ["", "Acme Foods"]]
+  expect shorter_results(Search("acme"), items)
+    == [(2, 112, [[], [0, 1, 2, 3]]), (1, 112, [[], [0, 1, 2, 3]]), (0, 112, [[], [0, 1, 2, 3]])]
+}
+
+test "a better score comes first, however long its main text is" {
+  items: List<List<Text>> = [
+    ["lib/json/util_test.py"],
+    ["lib/json/util.py"],
+    ["json/utilities_for_tests.py"],
+  ]
+  expect shorter_results(Search("util json"), items).map(((index, score, _)) => (index, score))
+    == [(2, 252), (1, 248), (0, 248)]
+}
+
+test "a main text's length counts characters, and not bytes or graphemes" {
+  items: List<List<Text>> = [["Cafe\u{301}"], ["Cafes"], ["Caf\u{e9}"], ["Cafe"]]
+  expect shorter_results(Search("caf"), items).map(((index, _, _)) => index) == [2, 3, 0, 1]
+}
+
+test "with no words, every item comes back as given, even with shorter first" {
+  expect shorter_results(Search(each("", " ")), [["Tea", "Acme"], [], [""]])
+    == [(0, 0, [[], []]), (1, 0, []), (2, 0, [[]])]
+}
+
+test "shorter first asks for each item's texts once, and passes over an item that has none" {
+  var asked = List<Int>()
+  matches = Search("1 item").rank([100, 0, 10], number => {
+    asked.push(number)
+    if number == 0 { [] } else { ["{number}", "Item"] }
+  }, :shorter_first)
+
+  expect asked == [100, 0, 10]
+  expect matches.map(found => found.index) == [2, 0]
+}

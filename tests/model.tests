@@ -339,13 +339,23 @@ test "long gaps are weighed against other texts and phrases as the model does" {
 }
 
 test "a search's ranking agrees with the model" (typed: Searched, items: List<Names>, rule: Rule) {
+  tie_rule = each(TieRule.all)
   var expected = List<(Int, SearchAlignment)>()
   for index, names in items {
     best = best_search(typed, as_letters(names), rule) else continue
-    expected.insert(expected.count(((_, other)) => other.score >= best.score), (index, best))
+    place = expected.count(
+      ((earlier, other)) => stays_before(
+        Standing { score: other.score, length: items[earlier].first()?.size else 0 },
+        Standing { score: best.score, length: names.first()?.size else 0 },
+        tie_rule,
+        has_typed: not words_in(typed).is_empty(),
+      )
+    )
+
+    expected.insert(place, (index, best))
   }
 
-  matches = search_for(typed, rule).rank(items, names => names.map(name => written(name)))
+  matches = search_for(typed, rule).rank(items, names => names.map(name => written(name)), tie_rule)
   expect matches.size == expected.size
   for place, (index, best) in expected {
     found = matches[place]
@@ -360,8 +370,10 @@ test "with one word and one text, a search ranks as a query does" (
   rule: Rule,
 ) {
   word = typed.filter(letter => letter != :space)
-  matches = search_for([Letter.space] + word + [:space], rule).rank(names, name => [written(name)])
-  expected = query_for(word, rule).rank(names, name => written(name))
+  tie_rule = each(TieRule.all)
+  search = search_for([Letter.space] + word + [:space], rule)
+  matches = search.rank(names, name => [written(name)], tie_rule)
+  expected = query_for(word, rule).rank(names, name => written(name), tie_rule)
   expect matches.size == expected.size
   for place, found in matches {
     expect found.index == expected[place].index and found.score == expected[place].score
