@@ -1,6 +1,6 @@
 // Times the package on a million names, and on the texts that cost it most.
 
-import abbrev { Query, Search }
+import abbrev { Query, Search, TieRule }
 import random
 import unicode
 
@@ -17,15 +17,15 @@ fn random_names(count: Size) -> List<Text> {
   )
 }
 
-fn time(label: Str, query: Query, names: [Text]) {
+fn time(label: Str, query: Query, names: [Text], tie_rule: TieRule = :as_given) {
   start = Clock.monotonic()
-  matches = query.rank(names, name => name)
+  matches = query.rank(names, name => name, tie_rule)
   Console.print("{label}: {matches.size} of {names.size} in {Clock.monotonic() - start}")
 }
 
-fn time_search(label: Str, search: Search, names: [Text]) {
+fn time_search(label: Str, search: Search, names: [Text], tie_rule: TieRule = :as_given) {
   start = Clock.monotonic()
-  matches = search.rank(names, name => [name, "Acme"])
+  matches = search.rank(names, name => [name, "Acme"], tie_rule)
   Console.print("search, {label}: {matches.size} of {names.size} in {Clock.monotonic() - start}")
 }
 
@@ -33,6 +33,7 @@ fn main() {
   names = random_names(1_000_000)
   for typed in ["", "e", "of", "orf", "milkchoc", "zzz"] { time("'{typed}'", Query(typed), names) }
   time("'orf', folded", Query("orf", :fold(unicode.fold_char)), names)
+  time("'e', shorter first", Query("e"), names, :shorter_first)
 
   long_query = Query("a".repeat(1000))
   time("every cell matches", long_query, ["a".repeat(1_000_000)])
@@ -42,5 +43,6 @@ fn main() {
     time_search("'{typed}'", Search(typed), names)
   }
 
+  time_search("'acme e', shorter first", Search("acme e"), names, :shorter_first)
   time_search("every cell matches", Search("aaaaaaaaa ".repeat(100)), ["a ".repeat(500_000)])
 }

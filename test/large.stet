@@ -95,6 +95,19 @@ fn check_no_words() {
   for _ in 0..1_000_000 { check(search.align(texts)?.positions == [[]], "no words") }
 }
 
+// Many of these have the same score, and many of those have the same length.
+fn check_many_ties() {
+  names = List.filled_by(1_000_000, n => "{n}{"é".repeat(n % 7)}")
+  as_given = Query("7").rank(names, name => name)
+  expected = as_given.map(found => (-found.score, found.item.char_count(), found.index)).sorted()
+  indexes = expected.map(((_, _, index)) => index)
+
+  queried = Query("7").rank(names, name => name, :shorter_first)
+  check(queried.map(found => found.index) == indexes, "many ties")
+  searched = Search("item 7").rank(names, name => [name, "Item"], :shorter_first)
+  check(searched.map(found => found.index) == indexes, "a search's many ties")
+}
+
 fn main() {
   check_many_items()
   check_long_match()
@@ -108,4 +121,5 @@ fn main() {
   check_many_texts()
   check_long_phrase()
   check_no_words()
+  check_many_ties()
 }
