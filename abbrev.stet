@@ -196,27 +196,96 @@ pub fn Query.rank<Item>(
     result.size == items.size and every place, found in result { found.index == place }
   }
 
+  // If lengths count, the matches wait in `measured`, so that no text is asked for again.
   is_by_length = tie_rule is :shorter_first and not @keys.is_empty()
-
-  // Each match's length, at its item's index. A caller who doesn't need them doesn't pay for them.
-  var lengths = List.filled(if is_by_length { items.size } else { 0 }, 0)
-  var matches = List<Match<Item>>()
+  var matches = List<Match<Item>>(), measured = List<Measured<Match<Item>>>()
   for index, item in items {
     invariant if @keys.is_empty() {
       matches.size == index
         and every place, found in matches { found.index == place and found.score == 0 }
     }
 
+    invariant if is_by_length { matches.is_empty() } else { measured.is_empty() }
+    invariant every each in measured {
+      @is_match_in(items, text_of, each.found)
+        and each.length == text_of(items[each.found.index]).char_count()
+    }
+
+    invariant every later, each in measured {
+      each.found.index < index
+        and every earlier in 0..later { measured[earlier].found.index < each.found.index }
+    }
+
+    invariant every later, found in matches {
+      found.index < index and every earlier in 0..later { matches[earlier].index < found.index }
+    }
+
+    invariant every done in 0..index {
+      if @matches(text_of(items[done])) {
+        if is_by_length {
+          any each in measured { each.found.index == done }
+        } else {
+          any found in matches { found.index == done }
+        }
+      }
+    }
+
     text = text_of(item)
     Alignment { score, positions } = @align(text) else continue
-    if is_by_length { lengths[index] = text.char_count() }
-    matches.push(Match { item, index, score, positions })
+    found = Match { item, index, score, positions }
+    if is_by_length {
+      measured.push(Measured { found, length: text.char_count() })
+    } else {
+      matches.push(found)
+    }
   }
 
-  // Sorts are stable, so the second leaves its ties as the first ordered them.
-  if is_by_length { matches.sort_by_int(found => lengths[found.index]) }
+  // Sorts are stable, so the one by score leaves its ties in this order.
+  if is_by_length {
+    measured.sort_by_int(each => each.length)
+    matches = without_lengths(measured)
+  }
+
+  prove every later in 0..matches.size {
+    every earlier in 0..later {
+      wins_tie(
+        matches[earlier].index,
+        text_of(items[matches[earlier].index]).char_count(),
+        matches[later].index,
+        text_of(items[matches[later].index]).char_count(),
+        is_by_length,
+      )
+    }
+  }
+
   matches.sort_with((a, b) => a.score > b.score)
+  prove every later in 0..matches.size {
+    every earlier in 0..later { matches[earlier].score >= matches[later].score }
+  }
+
   matches
+}
+
+// A match, and the number of characters in its text.
+data Measured<Found> { found: Found, length: Size }
+
+fn without_lengths<Found>(take measured: List<Measured<Found>>) -> List<Found> {
+  claim result.size == measured.size
+  claim every place, found in result { identical(found, measured[place].found) }
+
+  var matches = List<Found>()
+  for each in take measured { matches.push(take each.found) }
+  matches
+}
+
+spec fn wins_tie(
+  index: Int,
+  length: Int,
+  other: Int,
+  other_length: Int,
+  is_by_length: Bool,
+) -> Bool {
+  if is_by_length and length != other_length { length < other_length } else { index < other }
 }
 
 spec fn Query.is_match_in<Item>(

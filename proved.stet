@@ -7,7 +7,7 @@
 
 must not panic
 
-import ./abbrev { CaseRule, Match, Query, Search, SearchMatch, main_size }
+import ./abbrev { CaseRule, Match, Query, Search, SearchMatch, TieRule, main_size }
 
 // What a picker does on each keystroke. These claims are in terms of what was typed.
 fn pick<Item>(
@@ -15,6 +15,7 @@ fn pick<Item>(
   case_rule: CaseRule,
   items: [Item],
   text_of: fn(Item) -> Text,
+  tie_rule: TieRule,
 ) -> List<Match<Item>> {
   from items
 
@@ -41,7 +42,7 @@ fn pick<Item>(
     }
   }
 
-  Query(typed, case_rule).rank(items, text_of)
+  Query(typed, case_rule).rank(items, text_of, tie_rule)
 }
 
 // It can't be copied or compared, and it holds a float, a Map and a borrow.
@@ -52,10 +53,11 @@ pub fn pick_products(
   case_rule: CaseRule,
   items: [Product],
   text_of: fn(Product) -> Text,
+  tie_rule: TieRule,
 ) -> List<Match<Product>> {
   from items
 
-  pick(typed, case_rule, items, text_of)
+  pick(typed, case_rule, items, text_of, tie_rule)
 }
 
 // Any list of items can be ranked by way of their indexes.
@@ -64,10 +66,11 @@ pub fn pick_indexes(
   case_rule: CaseRule,
   items: [Size],
   text_of: fn(Size) -> Text,
+  tie_rule: TieRule,
 ) -> List<Match<Size>> {
   from items
 
-  pick(typed, case_rule, items, text_of)
+  pick(typed, case_rule, items, text_of, tie_rule)
 }
 
 // What a picker that searches does on each keystroke.
@@ -76,6 +79,7 @@ fn search<Item>(
   case_rule: CaseRule,
   items: [Item],
   texts_of: fn(Item) -> List<Text>,
+  tie_rule: TieRule,
 ) -> List<SearchMatch<Item>> {
   from items
 
@@ -112,7 +116,7 @@ fn search<Item>(
     }
   }
 
-  Search(typed, case_rule).rank(items, texts_of)
+  Search(typed, case_rule).rank(items, texts_of, tie_rule)
 }
 
 // Whether there's a main text, which isn't empty and is just these words.
@@ -125,10 +129,11 @@ pub fn search_products(
   case_rule: CaseRule,
   items: [Product],
   texts_of: fn(Product) -> List<Text>,
+  tie_rule: TieRule,
 ) -> List<SearchMatch<Product>> {
   from items
 
-  search(typed, case_rule, items, texts_of)
+  search(typed, case_rule, items, texts_of, tie_rule)
 }
 
 pub fn search_indexes(
@@ -136,10 +141,11 @@ pub fn search_indexes(
   case_rule: CaseRule,
   items: [Size],
   texts_of: fn(Size) -> List<Text>,
+  tie_rule: TieRule,
 ) -> List<SearchMatch<Size>> {
   from items
 
-  search(typed, case_rule, items, texts_of)
+  search(typed, case_rule, items, texts_of, tie_rule)
 }
 
 // With one word, and one text for each item, a search ranks just as a query for that word does.
@@ -148,14 +154,15 @@ pub fn one_word_ranks_as_a_query(
   word: Str,
   case_rule: CaseRule,
   names: [Text],
+  tie_rule: TieRule,
 ) -> ProofOnly<Bool> {
   proved require abbrev.words_in(typed.char_list()) == [word.char_list()]
   claim result
 
   by_search = Search(typed, case_rule)
   by_query = Query(word, case_rule)
-  searched = by_search.rank(names, name => [name])
-  queried = by_query.rank(names, name => name)
+  searched = by_search.rank(names, name => [name], tie_rule)
+  queried = by_query.rank(names, name => name, tie_rule)
 
   prove every name in names {
     by_search.matches([name]) == by_query.matches(name)
@@ -168,9 +175,14 @@ pub fn one_word_ranks_as_a_query(
     abbrev.one_word_is_a_query(by_search, by_query, word.char_list(), case_rule, name)
   }
 
-  spec a = searched.map(found => (found.index, found.score))
-  spec b = queried.map(found => (found.index, i128(found.score)))
-  proof same_members_sorted(a, b, (x, y) => x.1 > y.1 or (x.1 == y.1 and x.0 < y.0))
+  spec lengths = names.map(name => if tie_rule is :shorter_first { name.char_count() } else { 0 })
+  spec a = searched.map(found => (found.index, found.score, lengths[found.index]))
+  spec b = queried.map(found => (found.index, i128(found.score), lengths[found.index]))
+  proof same_members_sorted(
+    a,
+    b,
+    (x, y) => x.1 > y.1 or (x.1 == y.1 and (x.2 < y.2 or (x.2 == y.2 and x.0 < y.0))),
+  )
 
   proof_only(
     searched.size == queried.size and every place,

@@ -288,26 +288,72 @@ pub fn Search.rank<Item>(
     result.size == items.size and every place, found in result { found.index == place }
   }
 
-  // Ties are broken as in `Query.rank`.
+  // Ties are broken as in `Query.rank`. An item that has matched a word always has a main text.
   is_by_length = tie_rule is :shorter_first and not @words.is_empty()
-  var lengths = List.filled(if is_by_length { items.size } else { 0 }, 0)
-  var matches = List<SearchMatch<Item>>()
+  var matches = List<SearchMatch<Item>>(), measured = List<Measured<SearchMatch<Item>>>()
   for index, item in items {
     invariant if @words.is_empty() {
       matches.size == index
         and every place, found in matches { found.index == place and found.score == 0 }
     }
 
+    invariant if is_by_length { matches.is_empty() } else { measured.is_empty() }
+    invariant every each in measured {
+      @is_match_in(items, texts_of, each.found)
+        and each.length == main_size(texts_of(items[each.found.index]))
+    }
+
+    invariant every later, each in measured {
+      each.found.index < index
+        and every earlier in 0..later { measured[earlier].found.index < each.found.index }
+    }
+
+    invariant every later, found in matches {
+      found.index < index and every earlier in 0..later { matches[earlier].index < found.index }
+    }
+
+    invariant every done in 0..index {
+      if @matches(texts_of(items[done])) {
+        if is_by_length {
+          any each in measured { each.found.index == done }
+        } else {
+          any found in matches { found.index == done }
+        }
+      }
+    }
+
     texts = texts_of(item)
     SearchAlignment { score, positions } = @align(texts) else continue
-
-    // An item that has matched a word has a main text.
-    if is_by_length { lengths[index] = texts[0].char_count() }
-    matches.push(SearchMatch { item, index, score, positions })
+    found = SearchMatch { item, index, score, positions }
+    if is_by_length and texts.first() is some(main) {
+      measured.push(Measured { found, length: main.char_count() })
+    } else {
+      matches.push(found)
+    }
   }
 
-  if is_by_length { matches.sort_by_int(found => lengths[found.index]) }
+  if is_by_length {
+    measured.sort_by_int(each => each.length)
+    matches = without_lengths(measured)
+  }
+
+  prove every later in 0..matches.size {
+    every earlier in 0..later {
+      wins_tie(
+        matches[earlier].index,
+        main_size(texts_of(items[matches[earlier].index])),
+        matches[later].index,
+        main_size(texts_of(items[matches[later].index])),
+        is_by_length,
+      )
+    }
+  }
+
   matches.sort_with((a, b) => a.score > b.score)
+  prove every later in 0..matches.size {
+    every earlier in 0..later { matches[earlier].score >= matches[later].score }
+  }
+
   matches
 }
 
