@@ -193,3 +193,40 @@ pub fn one_word_ranks_as_a_query(
     },
   )
 }
+
+// Whatever one tie rule lists, any other lists too, with the same index, score and highlights.
+pub fn tie_rule_only_orders_a_query(
+  query: Query,
+  items: [Size],
+  text_of: fn(Size) -> Text,
+  one: TieRule,
+  other: TieRule,
+) -> ProofOnly<Bool> {
+  claim result
+
+  by_one = query.rank(items, text_of, one)
+  by_other = query.rank(items, text_of, other)
+  spec is_kept = every found in by_one {
+    any same in by_other { identical(found, same) }
+  }
+
+  proof_only(is_kept)
+}
+
+pub fn tie_rule_only_orders_a_search(
+  searched: Search,
+  items: [Size],
+  texts_of: fn(Size) -> List<Text>,
+  one: TieRule,
+  other: TieRule,
+) -> ProofOnly<Bool> {
+  claim result
+
+  by_one = searched.rank(items, texts_of, one)
+  by_other = searched.rank(items, texts_of, other)
+  spec is_kept = every found in by_one {
+    any same in by_other { identical(found, same) }
+  }
+
+  proof_only(is_kept)
+}
