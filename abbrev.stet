@@ -205,12 +205,12 @@ pub fn Query.rank<Item>(
         and every place, found in matches { found.index == place and found.score == 0 }
     }
 
-    invariant if is_by_length { matches.is_empty() } else { measured.is_empty() }
     invariant every each in measured {
       @is_match_in(items, text_of, each.found)
         and each.length == text_of(items[each.found.index]).char_count()
     }
 
+    // Both lists are in the order given.
     invariant every later, each in measured {
       each.found.index < index
         and every earlier in 0..later { measured[earlier].found.index < each.found.index }
@@ -220,6 +220,7 @@ pub fn Query.rank<Item>(
       found.index < index and every earlier in 0..later { matches[earlier].index < found.index }
     }
 
+    // No match so far has been left out.
     invariant every done in 0..index {
       if @matches(text_of(items[done])) {
         if is_by_length {
@@ -246,6 +247,7 @@ pub fn Query.rank<Item>(
     matches = without_lengths(measured)
   }
 
+  // The matches are now in the order that they'd have if they all tied.
   prove every later in 0..matches.size {
     every earlier in 0..later {
       wins_tie(
@@ -278,6 +280,7 @@ fn without_lengths<Found>(take measured: List<Measured<Found>>) -> List<Found> {
   matches
 }
 
+// Whether the item at `index` goes before the one at `other`, if their scores are the same.
 spec fn wins_tie(
   index: Int,
   length: Int,

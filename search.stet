@@ -297,12 +297,12 @@ pub fn Search.rank<Item>(
         and every place, found in matches { found.index == place and found.score == 0 }
     }
 
-    invariant if is_by_length { matches.is_empty() } else { measured.is_empty() }
     invariant every each in measured {
       @is_match_in(items, texts_of, each.found)
         and each.length == main_size(texts_of(items[each.found.index]))
     }
 
+    // Both lists are in the order given.
     invariant every later, each in measured {
       each.found.index < index
         and every earlier in 0..later { measured[earlier].found.index < each.found.index }
@@ -312,6 +312,7 @@ pub fn Search.rank<Item>(
       found.index < index and every earlier in 0..later { matches[earlier].index < found.index }
     }
 
+    // No match so far has been left out.
     invariant every done in 0..index {
       if @matches(texts_of(items[done])) {
         if is_by_length {
@@ -337,6 +338,7 @@ pub fn Search.rank<Item>(
     matches = without_lengths(measured)
   }
 
+  // The matches are now in the order that they'd have if they all tied.
   prove every later in 0..matches.size {
     every earlier in 0..later {
       wins_tie(
@@ -350,10 +352,6 @@ pub fn Search.rank<Item>(
   }
 
   matches.sort_with((a, b) => a.score > b.score)
-  prove every later in 0..matches.size {
-    every earlier in 0..later { matches[earlier].score >= matches[later].score }
-  }
-
   matches
 }
 

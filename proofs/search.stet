@@ -100,6 +100,7 @@ proof fn longer_main_text_earns_less(
   if search.placements(texts) is some(placements) {
     // At best, each word is one of the other texts.
     prove every at, placement in placements { placement.score <= full_marks(words[at].size) } by {
+      // The same bound as for the phrase.
       placed_earns_at_most_full_marks(search.words[at], texts)
     }
 
