@@ -88,3 +88,23 @@ STET
 
 stet prove --thorough
 test "$(stet run)" = "[2, 1]"
+
+# Nor can either ranking panic with shorter first.
+cat >src/main.stet <<'STET'
+import local/abbrev { Query, Search }
+
+fn lower(character: Char) -> Char { character.lower_ascii() }
+
+fn indexes(typed: Str, names: [Text]) -> (List<Size>, List<Size>) {
+  claim never panics
+
+  queried = Query(typed, :fold(lower)).rank(names, name => name, :shorter_first)
+  searched = Search(typed, :fold(lower)).rank(names, name => [name], :shorter_first)
+  (queried.map(found => found.index), searched.map(found => found.index))
+}
+
+fn main() { Console.print("{indexes("appl", ["Apple Pie", "Apple"])}") }
+STET
+
+stet prove --thorough
+test "$(stet run)" = "([1, 0], [1, 0])"
