@@ -33,6 +33,7 @@ demo/main.stet is a small command palette that draws the highlights. Build it wi
 |-|-|
 | `Query(typed)`, `Query(typed, case_rule)` | Prepares what was typed. Spaces and symbols have to match like any other character. |
 | `query.rank(items, text_of)` | Returns a `Match` for each item that matches, best first, with ties in the order given. An empty query returns every item, with a score of 0. |
+| `query.rank(items, text_of, :shorter_first)` | The same, but a tie goes to the shorter text (see Ties). |
 | `query.align(text)` | Returns one text's `score` and `positions`, or none if it doesn't match. |
 | `query.matches(text)` | Says whether the text has the query's characters in order. |
 | `abbrev.spans(text, positions)` | Cuts a text into highlighted and plain pieces for drawing, and keeps accents with their letters. It panics on a position past the text's end. |
@@ -73,6 +74,7 @@ Whole Milk: 244 [[6, 7, 8, 9], [0, 1, 2, 3]]
 |-|-|
 | `Search(typed)`, `Search(typed, case_rule)` | Splits what was typed into words at Unicode white space, whatever the case rule. White space at the ends, or repeated, changes nothing. |
 | `search.rank(items, texts_of)` | Returns a `SearchMatch` for each item that matches, best first, with ties in the order given. `texts_of` is called once for each item, and gives its main text first. With no words, every item comes back, with a score of 0 and no highlights. |
+| `search.rank(items, texts_of, :shorter_first)` | The same, but a tie goes to the shorter main text (see Ties). |
 | `search.align(texts)` | Returns the `score` and `positions` for one item's texts, or none if they don't match. |
 | `search.matches(texts)` | Says whether each word matches at least one of the texts, as a query would. A word never runs from one text into the next, but words may overlap. |
 
@@ -82,6 +84,34 @@ Its `score` is an `i128`, so that no number of words can overflow it.
 
 Odd white space in a main text earns it no place in a search, even if it was typed that way. So a
 search for `"a  b"`, with two spaces, puts `"a b c"` (96) before `"a  b"` (91).
+
+## Ties
+Items with the same score stay in the order given. To let a tie go to the shorter text, pass
+`:shorter_first` to a query's or a search's `rank`, under any case rule. That argument is a
+`TieRule`, and its default is `:as_given`.
+
+```stet
+import local/abbrev { Query }
+
+fn main() {
+  names: List<Text> = ["Apple Juice", "Apple Pie", "Pear", "Apple"]
+  for found in Query("appl").rank(names, name => name, :shorter_first) {
+    Console.print("{found.item}: {found.score}")
+  }
+}
+```
+```text
+Apple: 128
+Apple Pie: 128
+Apple Juice: 128
+```
+
+- A better score still comes first, however long its text is. You get the same items, and each has
+  the same index, score and highlights.
+- Length counts characters (code points), as positions do. In a search, only the main text's length
+  counts, wherever the words were placed.
+- Items with the same score and the same length stay in the order given.
+- An empty query, or a search with no words, still returns every item in the order given.
 
 ## Case
 | Rule | Two characters match if |
@@ -143,6 +173,9 @@ for each word. One that does takes time in proportion to its texts' total length
 typed, where an empty text counts as one character. With no words, no text is read. A search for two
 words in a million items of two texts took 0.1 s if few matched, and 1 s if all did.
 
+Shorter first adds a scan of each match's text, or main text, and a sort of the matches by length.
+For a million matches, that took about 0.3 s more.
+
 ## What's proved
 - A text matches exactly when the query is a subsequence of it, with characters compared as the
   table of case rules says. That covers any `:fold` function.
@@ -155,7 +188,10 @@ words in a million items of two texts took 0.1 s if few matched, and 1 s if all 
   small letter after a letter never does, and adding a combining mark neither breaks a word nor
   joins two.
 - A ranking has each matching item once, with its best alignment, and no other item. Better scores
-  come first, ties keep their order, and an empty query returns everything as given.
+  come first, and an empty query returns everything as given, under either tie rule. Otherwise ties
+  keep their order, or with shorter first, go to the shorter text and then to the earlier item.
+- The tie rule never changes which items are listed, or any item's index, score or highlights. That
+  goes for a search too.
 - A text matches itself. If the query isn't empty and is an item's whole text, under the case rule,
   no longer item is ranked before that one.
 - `matches` applies the case rule no more times than the text has characters, and never for an empty
@@ -169,9 +205,11 @@ For a search:
 - The score and the highlights are those that the three steps give. There's a list of positions for
   each text, and each rises and lies inside its text.
 - A ranking has each matching item once, with that score and those highlights, and no other item.
-  Better scores come first, and ties keep their order. With no words, it has everything as given,
-  with a score of 0 and no highlights.
-- For a list of names, a search for one word gives the same order, scores and highlights as a query.
+  Better scores come first. Ties keep their order, or with shorter first, go to the shorter main text
+  and then to the earlier item. With no words, it has everything as given under either tie rule, with
+  a score of 0 and no highlights.
+- For a list of names, a search for one word gives the same order, scores and highlights as a query
+  with the same tie rule.
 - If there are words, and joined by single spaces they're an item's whole main text under the case
   rule, that item is listed, and no item with a longer main text is before it.
 - No word is scored in an item's texts unless all of them match.
@@ -181,7 +219,7 @@ For a search:
   every `text_of` or `texts_of` that has no side effects, on indexes and on a record that can't be
   copied or compared. `rank` can't look inside an item, so its type shouldn't matter, but Stet
   doesn't check that argument. To have it proved for your own type, put a claim on your function
-  that calls `rank`.
+  that calls `rank`. The proof that compares two tie rules' results is on indexes.
 - **Panics.** A long enough query and text still run out of memory (see Cost), and your `text_of` or
   `:fold` function may panic or hang. `spans` checks its positions at run time. To prove that your
   own call can't panic, write `claim never panics` in its function, as slow/importer.sh does. If
