@@ -177,69 +177,73 @@ Shorter first adds a scan of each match's text, or main text, and a sort of the 
 For a million matches, that took about 0.3 s more.
 
 ## What's proved
-- A text matches exactly when the query is a subsequence of it, with characters compared as the
-  table of case rules says. That covers any `:fold` function.
-- The positions rise, lie inside the text and spell the query. The score is theirs, no other
-  alignment scores more, and none that scores the same is earlier.
+For a query:
+- A text matches exactly when it has the query's characters in order, under the case rule. That
+  covers any `:fold` function.
+- The positions rise, lie inside the text and spell the query, and the score is what they earn. No
+  other alignment scores more, and none that scores the same is earlier.
 - A character earns more in a run than after any gap. After a gap, it earns more if it starts a
   word, and a wider gap between two highlighted characters costs more.
-- Words start where word_rules.stet says, which is the paragraph under Scores written as a formula.
-  So only a letter or a number starts one, each that begins the text or follows a space does, a
-  small letter after a letter never does, and adding a combining mark neither breaks a word nor
-  joins two.
-- A ranking has each matching item once, with its best alignment, and no other item. Better scores
-  come first, and an empty query returns everything as given, under either tie rule. Otherwise ties
-  keep their order, or with shorter first, go to the shorter text and then to the earlier item.
-- The tie rule never changes which items are listed, or any item's index, score or highlights. That
-  goes for a search too.
+- Words start where word_rules.stet says. Only a letter or a number can start one, and it always
+  does at the start of the text or after a space. A small letter after a letter never does. Adding a
+  combining mark neither breaks a word nor joins two.
 - A text matches itself. If the query isn't empty and is an item's whole text, under the case rule,
   no longer item is ranked before that one.
 - `matches` applies the case rule no more times than the text has characters, and never for an empty
   query. `align` only searches for the best alignment if the text matches and the query isn't empty.
-- The package's own code never panics or loops forever, as long as the positions that you give
-  `spans` are inside its text. No index is out of range, and no score overflows.
 
 For a search:
 - Its words are the stretches between white space, and an item matches exactly when each of them
   matches one of its texts.
-- The score and the highlights are those that the three steps give. There's a list of positions for
+- The score and the highlights follow the three steps under Scores. There's a list of positions for
   each text, and each rises and lies inside its text.
-- A ranking has each matching item once, with that score and those highlights, and no other item.
-  Better scores come first. Ties keep their order, or with shorter first, go to the shorter main text
-  and then to the earlier item. With no words, it has everything as given under either tie rule, with
-  a score of 0 and no highlights.
 - For a list of names, a search for one word gives the same order, scores and highlights as a query
   with the same tie rule.
-- If there are words, and joined by single spaces they're an item's whole main text under the case
-  rule, that item is listed, and no item with a longer main text is before it.
-- No word is scored in an item's texts unless all of them match.
+- If you type an item's whole main text, under the case rule, that item is listed, and no item with
+  a longer main text is before it. The main text has to be one or more words, with single spaces
+  between them and no other white space.
+- `align` scores no word unless all of them match.
+
+For both:
+- A ranking has each matching item once, with the score and highlights above, and no other item.
+- Better scores come first. Ties keep the order given. With shorter first, they go to the shorter
+  text (in a search, the main text), and then to the earlier item.
+- The tie rule never changes which items are listed, or any item's index, score or highlights.
+- An empty query, or a search with no words, returns everything as given under either tie rule, with
+  a score of 0 and no highlights.
+- The package's own code never panics or loops forever, as long as the positions that you give
+  `spans` are inside its text. No index is out of range, and no score overflows.
 
 ### Where the proofs stop
-- **Item types.** Stet proves generic code one type at a time. proved.stet proves both rankings for
-  every `text_of` or `texts_of` that has no side effects, on indexes and on a record that can't be
-  copied or compared. `rank` can't look inside an item, so its type shouldn't matter, but Stet
-  doesn't check that argument. To have it proved for your own type, put a claim on your function
-  that calls `rank`. The proof that compares two tie rules' results is on indexes.
-- **Panics.** A long enough query and text still run out of memory (see Cost), and your `text_of` or
-  `:fold` function may panic or hang. `spans` checks its positions at run time. To prove that your
-  own call can't panic, write `claim never panics` in its function, as slow/importer.sh does. If
-  your program has no `:fold` function at all, Stet may refuse that claim and name `call_stored_`.
-  In that case use `:fold` with a function that calls `lower_ascii`, in place of the default rule. A
-  `must not panic` line in your program refuses `rank` and `align`, since it doesn't use the
-  package's claims, but `must only panic explicitly` accepts them.
+- **Item types.** Stet proves `rank` for one type of item at a time, and only for a `text_of` or
+  `texts_of` that has no side effects. proved.stet does that for items that are numbers, and for a
+  sample product record. That the tie rule changes nothing but the order is proved for numbers alone.
+  `rank` can't look inside an item, so its type shouldn't matter. To have a rule proved for your own
+  type, write that rule as a claim on your function that calls `rank`. That doesn't prove the other
+  rules for your type.
+- **Panics.** A long enough query and text still run out of memory (see Cost), and a function that
+  you supply may panic or hang. `spans` checks its positions at run time.
 - **What's taken as given.** The proofs rely on Stet's standard library and its Unicode tables. They
   define a score by scoring.stet, whose weights the code shares.
 
 ### What's only tested
-- That scoring.stet and word_rules.stet say what this page does. tests/model.tests compares the
-  package with a separate model, which tries every alignment, knows each kind of character and
-  follows a search's three steps.
+- That the scores in scoring.stet and the word starts in word_rules.stet are the ones under Scores.
+  tests/model.tests compares the package with a separate model, which tries every alignment, knows
+  each kind of character and follows a search's three steps.
 - That `text_of` or `texts_of` is called once for each item, and ranking with one that has side
   effects.
 - That the standard library's white space is Unicode's, and that a search with no words reads no
   text.
 - Which pieces `spans` returns.
-- How much time and memory a call takes. test/large.stet runs inputs that would take far too long if
-  that grew much faster than Cost says.
+- How much time and memory a call takes, and so that `rank` rejects an item as cheaply as `matches`
+  does. test/large.stet runs inputs that would take far too long if that grew much faster than Cost
+  says.
 - That `stet add` warns of no panic or unproved guard. slow/importer.sh checks that, and is run by
   hand.
+
+### Proving that your own call can't panic
+Write `claim never panics` in the function that makes it, as slow/importer.sh does.
+- If your program has no `:fold` function at all, Stet may refuse that claim and name `call_stored_`.
+  In that case use `:fold` with a function that calls `lower_ascii`, in place of the default rule.
+- A `must not panic` line in your program refuses `rank` and `align`, since it doesn't use the
+  package's claims. `must only panic explicitly` accepts them.
