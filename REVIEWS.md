@@ -35,3 +35,39 @@ first, or hide the right one. They're all searches with shorter first and the de
 
 The open question in NOTES.md stands. With nothing typed, shorter first keeps the order given, which
 is what SPEC.md asks of an empty query.
+
+## 2027-01-06, a second review, at 82b145a
+**No bug found.** I looked at what's around the ranking, which the first review mostly left alone.
+
+### What I tried
+- **Item types.** Fourteen kinds of list gave the same order, with queries, searches and both tie
+  rules. They included empty, huge, unique, optional, recursive and borrowed items, and NaNs. A
+  `text_of` or `texts_of` with side effects was called once for each item.
+- **Callers.** I ranked from inside `text_of`, ranked earlier results, and shared one search among
+  eight tasks, with a fold function that held a Map. Changing or dropping the list while it's being
+  ranked, or while its results are in use, doesn't compile.
+- **`spans`.** It agreed with JavaScript's `Intl.Segmenter` on 100,000 texts of Hangul, conjuncts,
+  flags and joined emoji, with positions that were unsorted and repeated.
+- **Other targets.** Native, JavaScript and Wasm builds of a caller agreed on those, and on 3,000
+  rankings of texts with up to 600 characters.
+- **Unicode.** The characters of Unicode 14, each tried in four settings, start words as README.md
+  says. `unicode.fold_char` joins every one-character case pair but the Turkish one that it names.
+- **Size.** Peak memory was within 1% of what Cost says, on texts of 17 and 34 million characters,
+  and didn't grow over 20,000 keystrokes. Shorter first put lengths from 2 to over 2^24 in order.
+- **Speed without shorter first.** The old benchmark's queries took up to a quarter longer than at
+  779f854, before that ticket (55 ms against 45 ms to reject a million names). But a smaller caller
+  rejected names in the same time and number of instructions at both, so it seems to vary by build.
+- The demo works, and slow/importer.sh and `stet release` pass.
+
+### For the owner to decide
+These follow README.md too. The first three are searches with shorter first and the default case rule.
+
+5. **A hyphen can put a product below its brand's other products.** "coca cola" gives
+   [Fanta, Coca Cola] 280 and [Coca-Cola] 252. And "coca-cola" doesn't find Coca Cola at all. Should
+   the space in a phrase earn points, and should a typed hyphen split words?
+6. **A whole word earns no more than the start of one.** "ham" gives Hamster Food 96 and Smoked Ham
+   92. Hammer and Ham Slices tie at 96, so Hammer is first. Should ending a word earn something?
+7. **A decimal point starts a word.** "water 5l" gives Water 0.5L 250 and Water Still 5L 246, so the
+   wrong size is first. Should a point between digits stay inside the number?
+8. **A `text_of` that can fail doesn't compile.** A caller who looks up each name has to handle the
+   failure inside it, or get the names beforehand. README.md doesn't say so.
