@@ -1,10 +1,5 @@
 # Notes
 
-## Open questions
-- Should shorter first sort the items by length when nothing is typed? They all tie at 0 then, so its
-  ticket's words would. Here it doesn't, since the ticket doesn't name rules 5 and 11, which keep the
-  order given, or rules 7 and 14, by which no text is read.
-
 ## Rules that must always hold
 ### For a query
 1. I find an item exactly when its text has the letters that I typed, in order, under my case rule.

@@ -85,6 +85,9 @@ Its `score` is an `i128`, so that no number of words can overflow it.
 Odd white space in a main text earns it no place in a search, even if it was typed that way. So a
 search for `"a  b"`, with two spaces, puts `"a b c"` (96) before `"a  b"` (91).
 
+**Look up an exact code first,** before you search, since a code that's typed in full can lose to
+part of a name. "1234" puts `["12340 Bolt", "8"]` (128) before `["Tea", "1234"]` (120).
+
 ## Ties
 Items with the same score stay in the order given. To let a tie go to the shorter text, pass
 `:shorter_first` to a query's or a search's `rank`, under any case rule. That argument is a
@@ -137,7 +140,8 @@ query and the texts through `unicode.nfc` first, and draw the text that you pass
 | Highlighting the whole text | +8 |
 
 A score may be negative, and the item still matches. Only compare scores for the same query. Any
-character that isn't highlighted makes a gap, even a combining mark or an invisible one.
+character that isn't highlighted makes a gap, even a combining mark or an invisible one. Ending a
+word earns nothing, so "ham" puts Hamster Food (96) before Smoked Ham (92).
 
 A word starts at a letter or a number that begins the text or follows any other kind of character,
 such as a space, punctuation or a symbol. It also starts at the capitals in `openRecentFile`, at

@@ -192,6 +192,16 @@ test "odd white space in a main text earns it no place, even if that was typed" 
     == [(1, 96, [[0, 1, 2]]), (0, 91, [[0, 1, 3]])]
 }
 
+test "a code that's typed in full can lose to part of a name" {
+  expect results(Search("1234"), [["Tea", "1234"], ["12340 Bolt", "8"]])
+    == [(1, 128, [range_of(4), []]), (0, 120, [[], range_of(4)])]
+}
+
+test "ending a word earns nothing" {
+  expect results(Search("ham"), [["Smoked Ham"], ["Hamster Food"]])
+    == [(1, 96, [[0, 1, 2]]), (0, 92, [[7, 8, 9]])]
+}
+
 test "a search's ties keep their order in a long list" {
   numbers = range_of(3000)
   matches = Search("tea").rank(numbers, n => if n % 3 == 0 { ["", "tea"] } else { ["tea"] })
