@@ -69,6 +69,11 @@ test "scores follow the weights" {
   expect score("mk", "Milk") == 32 - 4 - 2
 }
 
+test "a number's decimals earn nothing for starting a word" {
+  expect score("5", each("0.5", "0,5", "1.2.5", "0.\u{301}5")) == -4
+  expect score("5", each(".5", "No.5", "0. 5", "0..5")) == 28
+}
+
 test "a text matches however poor its score" {
   expect score("ab", "xa{"x".repeat(100_000)}b") == -4 - 4 - 100_000
 }

@@ -202,6 +202,14 @@ test "ending a word earns nothing" {
     == [(1, 96, [[0, 1, 2]]), (0, 92, [[7, 8, 9]])]
 }
 
+test "five litres come before half a litre" {
+  expect results(Search("water 5l"), [["Water 0.5L"], ["Water 1,5L"], ["Water Still 5L"]]) == [
+    (2, 246, [[0, 1, 2, 3, 4, 5, 12, 13]]),
+    (0, 218, [[0, 1, 2, 3, 4, 5, 8, 9]]),
+    (1, 218, [[0, 1, 2, 3, 4, 5, 8, 9]]),
+  ]
+}
+
 test "a search's ties keep their order in a long list" {
   numbers = range_of(3000)
   matches = Search("tea").rank(numbers, n => if n % 3 == 0 { ["", "tea"] } else { ["tea"] })
