@@ -24,6 +24,8 @@ pub spec fn is_mark(character: Char) -> Bool {
 
 pub spec fn is_apostrophe(character: Char) -> Bool { character is '\'' | '’' }
 
+pub spec fn is_point(character: Char) -> Bool { character is '.' | ',' }
+
 pub spec fn is_letter(character: Char) -> Bool { is_capital(character) or is_small(character) }
 
 pub spec fn is_in_word(character: Char) -> Bool { is_letter(character) or is_number(character) }
@@ -37,11 +39,15 @@ pub spec fn is_word_start(text: [Char], position: Int) -> Bool {
   character = text.get(position) else return false
   before = without_marks(text[..position])
   previous = before.last() else ' '
+  earlier = before.get(before.size - 2) else ' '
   next = without_marks(text[position + 1..]).first() else ' '
 
-  if is_number(character) { return not is_number(previous) }
+  is_after_decimal_point = is_point(previous) and is_number(earlier)
+  if is_number(character) {
+    return not is_number(previous) and not is_after_decimal_point
+  }
+
   if is_capital(character) { return not is_capital(previous) or is_small(next) }
-  is_after_contraction =
-    is_apostrophe(previous) and is_in_word(before.get(before.size - 2) else ' ')
+  is_after_contraction = is_apostrophe(previous) and is_in_word(earlier)
   is_small(character) and not is_letter(previous) and not is_after_contraction
 }

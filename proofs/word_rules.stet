@@ -19,6 +19,17 @@ pub proof fn small_letters_continue_a_word(text: [Char], position: Size) {
   claim if is_small(text[position]) { not is_word_start(text, position) }
 }
 
+// Otherwise typing one size would favor another that ends the same way. No word starts inside a
+// stretch of numbers and single points, such as 0.5 or 1,000.25, whatever is around it.
+pub proof fn a_number_is_one_word(text: [Char], start: Size, end: Size) {
+  require start < end <= text.size, is_number(text[start])
+  require every at in start + 1..end {
+    is_number(text[at]) or (is_point(text[at]) and is_number(text[at - 1]))
+  }
+
+  claim every at in start + 1..end { not is_word_start(text, at) }
+}
+
 // Adding an accent or a vowel sign anywhere neither breaks a word nor joins two.
 pub proof fn a_mark_changes_no_word(start: [Char], mark: Char, end: [Char], position: Size) {
   require is_mark(mark), position < start.size + end.size

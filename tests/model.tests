@@ -4,7 +4,7 @@
 import abbrev { Alignment, CaseRule, Query, Search, SearchAlignment, TieRule }
 import unicode
 
-type Kind = capital | small | number | mark | apostrophe | other
+type Kind = capital | small | number | mark | apostrophe | point | other
 
 // There's one for each of Unicode's categories that words are made of, and a few that they aren't.
 table Letter     | written: Str | kind: Kind  | ascii_folded: Str | folded: Str {
@@ -26,6 +26,8 @@ table Letter     | written: Str | kind: Kind  | ascii_folded: Str | folded: Str 
   circle         | "\u{20dd}"   | :mark       | "\u{20dd}"        | "\u{20dd}"
   straight_quote | "'"          | :apostrophe | "'"               | "'"
   curly_quote    | "’"          | :apostrophe | "’"               | "’"
+  full_stop      | "."          | :point      | "."               | "."
+  comma          | ","          | :point      | ","               | ","
   dash           | "—"          | :other      | "—"               | "—"
   emoji          | "🍵"         | :other      | "🍵"              | "🍵"
 }
@@ -82,8 +84,9 @@ fn starts_word(name: [Letter], at: Size) -> Bool {
   before = kinds[..at].filter(kind => kind != :mark).reversed() + [:other, :other]
   after = kinds[at + 1..].filter(kind => kind != :mark) + [:other]
   match (before[1], before[0], kinds[at], after[0]) {
-    (_, _, :mark | :apostrophe | :other, _) => false
+    (_, _, :mark | :apostrophe | :point | :other, _) => false
     (_, :number, :number, _) => false
+    (:number, :point, :number, _) => false
     (_, :capital | :small, :small, _) => false
     (:capital | :small | :number, :apostrophe, :small, _) => false
     (_, :capital, :capital, next) => next == :small
@@ -164,6 +167,10 @@ test "word starts agree wherever any three characters meet" {
 
 test "word starts agree across several marks and apostrophes" {
   expect_word_starts_agree([:small_a, :capital_a, :five, :accent, :straight_quote, :dash], 5)
+}
+
+test "word starts agree across several marks and points" {
+  expect_word_starts_agree([:small_a, :five, :half, :accent, :full_stop, :comma], 5)
 }
 
 // A word start is only worth a gap of up to some 30 characters, which short texts never have.
