@@ -147,9 +147,11 @@ A word starts at a letter or a number that begins the text or follows any other 
 such as a space, punctuation or a symbol. It also starts at the capitals in `openRecentFile`, at
 both H's in `parseHTTPHeader`, and where letters and numbers meet, as in `500ml` or `½cup`. After an
 apostrophe inside a word, a small letter doesn't start one (`Ben's`, `I'm`), but a capital or a
-number does (`O'Brien`, `BEN'S`, `5'10`). Combining marks, such as accents and vowel signs, are
-passed over. These rules use Unicode's categories, whatever the case rule. A title-case letter
+number does (`O'Brien`, `BEN'S`, `5'10`). A number doesn't start one after a single full stop or
+comma that itself follows a number (`0.5`, `1,5`). Combining marks, such as accents and vowel signs,
+are passed over. These rules use Unicode's categories, whatever the case rule. A title-case letter
 counts as a capital, and a letter that has no case counts as small. It follows that:
+- A version or a date that's written with full stops or commas, such as `1.2.5`, is one word too.
 - A soft hyphen or a zero-width joiner counts as a hyphen does, so the letter after it starts a word.
 - A change of script has no rule of its own. The B of `USB线` starts a word, as the last capital
   before a small letter, and `线` doesn't.
@@ -189,8 +191,8 @@ For a query:
 - A character earns more in a run than after any gap. After a gap, it earns more if it starts a
   word, and a wider gap between two highlighted characters costs more.
 - Words start where word_rules.stet says. Only a letter or a number can start one, and it always
-  does at the start of the text or after a space. A small letter after a letter never does. Adding a
-  combining mark neither breaks a word nor joins two.
+  does at the start of the text or after a space. A small letter after a letter never does, and nor
+  do a number's decimals. Adding a combining mark neither breaks a word nor joins two.
 - A text matches itself. If the query isn't empty and is an item's whole text, under the case rule,
   no longer item is ranked before that one.
 - `matches` applies the case rule no more times than the text has characters, and never for an empty

@@ -45,7 +45,7 @@ pub fn starts_word(text: [Char], position: Size) -> Bool {
   match kind_of(text[position]) {
     :small => kind_before(text, position) is :digit | :separator
     :capital => kind_before(text, position) != :capital or kind_after(text, position) == :small
-    :digit => kind_before(text, position) != :digit
+    :digit => kind_before(text, position) != :digit and not follows_decimal_point(text, position)
     :mark | :apostrophe | :separator => false
   }
 }
@@ -60,6 +60,14 @@ fn kind_before(text: [Char], position: Size) -> Kind {
   if kind != :apostrophe { return kind }
   earlier = last_base(text[..previous]) else return :separator
   if kind_of(text[earlier]) is :capital | :small | :digit { :apostrophe } else { :separator }
+}
+
+// Whether the previous two characters, apart from marks, are a number and a full stop or a comma.
+fn follows_decimal_point(text: [Char], position: Size) -> Bool {
+  require position < text.size
+
+  previous = last_base(text[..position]) else return false
+  text[previous] is '.' | ',' and kind_before(text, previous) == :digit
 }
 
 // The kind of the next character, apart from marks.

@@ -25,6 +25,13 @@ test "a capital starts a word, unless it continues a word of capitals" {
 
 test "a number is a word of its own" { expect marked("utf16le 500ML") == "^utf^16^le ^500^ML" }
 
+test "one full stop or comma between numbers doesn't end a word" {
+  expect marked("0.5L 1,5L 1,000.25 v1.2.5") == "^0.5^L ^1,5^L ^1,000.25 ^v^1.2.5"
+  expect marked("0\u{301}.\u{301}5 ٣.½") == "^0\u{301}.\u{301}5 ^٣.½"
+  expect marked(".5 No.5 0. 5 0..5 0.,5") == ".^5 ^No.^5 ^0. ^5 ^0..^5 ^0.,^5"
+  expect marked("1.txt 1,A 1:5 1/5 ٣٫٥") == "^1.^txt ^1,^A ^1:^5 ^1/^5 ^٣٫^٥"
+}
+
 test "an apostrophe doesn't end a word, but a quotation mark does" {
   expect marked("Ben's 90’s") == "^Ben's ^90’s"
   expect marked("I'm") == "^I'm"
