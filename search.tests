@@ -85,7 +85,15 @@ test "the same position in two texts isn't an overlap" {
   expect aligned("a b", ["ax", "bx"]) == (32 + 16, [[0], [0]])
 }
 
-test "a word doesn't move to avoid another" { expect aligned("a a", ["a-a"]) == (32, [[0]]) }
+test "a word moves to avoid another, and stays if there's no room" {
+  expect aligned(each("a a", "a a a"), ["a-a"]) == (60, [[0, 2]])
+}
+
+test "a move that gains nothing isn't made" {
+  expect aligned("a a", ["aa"]) == (32, [[0]])
+  expect aligned("ab ab", ["abc", "a{"x".repeat(12)}b"]) == (64, [[0, 1], []])
+  expect aligned("ab ab", ["abc", "a{"x".repeat(11)}b"]) == (65, [[0, 1], [0, 12]])
+}
 
 test "a search matches however poor its score" {
   expect aligned("ab ab", ["xa{"x".repeat(100_000)}b"]) == (2 * -100_008 - 64, [[1, 100_002]])
@@ -168,7 +176,20 @@ test "a good match in another text beats a poor one in the main text" {
 
 test "a repeated word favors an item that has it twice" {
   expect results(Search("co co"), [["Corn"], ["Coca Cola"]])
-    == [(1, 122, [[0, 1, 4, 5, 6]]), (0, 64, [[0, 1]])]
+    == [(1, 124, [[0, 1, 5, 6]]), (0, 64, [[0, 1]])]
+}
+
+test "a size counts even if its letter also begins the name" {
+  shirts: List<List<Text>> = [["Shirt", "M"], ["Shirt", "L"], ["Shirt", "S"]]
+  expect results(Search(each("shirt s", "s shirt")), shirts)
+    == [(2, 192, [range_of(5), [0]]), (0, 168, [range_of(5), []]), (1, 168, [range_of(5), []])]
+  expect results(Search("b battery"), [["Battery C"], ["Battery B"]])
+    == [(1, 252, [[0, 1, 2, 3, 4, 5, 6, 8]]), (0, 224, [range_of(7)])]
+}
+
+test "the shorter word moves first" {
+  expect results(Search("shirt s"), [["Shirt", "M", "Shirts"], ["Shirt", "S", "Shirts"]])
+    == [(1, 192, [range_of(5), [0], []]), (0, 184, [range_of(5), [], [0]])]
 }
 
 test "a path's parts may be typed in any order" {
