@@ -264,30 +264,52 @@ fn words_in(typed: [Letter]) -> List<List<Letter>> {
 // A word's score, and the text and position of each of its characters.
 data Placed { score: Int, characters: List<(Int, Size)> }
 
-fn best_place(word: [Letter], names: [List<Letter>], rule: Rule) -> Placed? {
+// Tries every alignment in every text, apart from those that use a taken character.
+fn best_place(word: [Letter], names: [List<Letter>], rule: Rule, taken: [(Int, Size)]) -> Placed? {
   var places = List<Placed>()
   for at, name in names {
-    best = best_of_all(word, name, rule) else continue
-    score = if at > 0 { best.score - 16 } else { best.score }
-    places.push(Placed { score, characters: best.positions.map(position => (at, position)) })
+    for positions in all_spellings(word, name, rule) {
+      characters = positions.map(position => (at, position))
+      if characters.any(character => taken.has(character)) { continue }
+      penalty = if at > 0 { 16 } else { 0 }
+      places.push(Placed { score: score_of(name, positions) - penalty, characters })
+    }
   }
 
-  places.first_where(place => places.all(other => other.score <= place.score))
+  most = try places.map(place => place.score).max()
+  places.first_where(place => place.score == most)
 }
 
-// The three steps in README.md.
+fn characters_of(places: [Placed]) -> List<(Int, Size)> {
+  places.flat_map(place => place.characters)
+}
+
+fn total_of(places: [Placed]) -> Int {
+  used = characters_of(places)
+  places.sum(place => place.score) - 32 * (used.size - Set.of(used).size)
+}
+
+// The four steps in README.md.
 fn best_search(typed: [Letter], names: [List<Letter>], rule: Rule) -> SearchAlignment? {
   words = words_in(typed)
-  var score = 0, used = List<(Int, Size)>()
-  for word in words {
-    placed = try best_place(word, names, rule)
-    score += placed.score - 32 * placed.characters.count(character => used.has(character))
-    used.extend(placed.characters)
+  var places = List<Placed>()
+  for word in words { places.push(try best_place(word, names, rule, [])) }
+
+  for length in 1..=typed.size {
+    for at, word in words {
+      if word.size != length { continue }
+      others = places[..at] + places[at + 1..]
+      taken = characters_of(others)
+      if not places[at].characters.any(character => taken.has(character)) { continue }
+      moved = best_place(word, names, rule, taken) else continue
+      if total_of(others + [moved]) > total_of(places) { places[at] = moved }
+    }
   }
 
+  var score = total_of(places), used = characters_of(places)
   phrase = words.flat_map(word => [Letter.space] + word)
   if words.size > 1
-      and best_place(phrase[1..], names, rule) is some(placed)
+      and best_place(phrase[1..], names, rule, []) is some(placed)
       and placed.score >= score {
     score = placed.score
     used = placed.characters
@@ -327,6 +349,36 @@ test "random searches agree under each case rule" (typed: Searched, names: Names
   // A random search often has just one word.
   for at in 0..typed.size {
     expect_search_agreement(typed[..at] + [:space] + typed[at..], as_letters(names), rule)
+  }
+}
+
+fn typed_as(words: [List<Letter>]) -> List<Letter> { words.join([Letter.space]) }
+
+// It takes three words for one to move onto characters that another has left.
+test "any three short words move as the model's do" {
+  words = all_lists([:small_a, :small_b], 2).filter(word => not word.is_empty())
+  typed = typed_as([each(words), each(words), each(words)])
+  for main in all_lists([:capital_a, :small_b, :space], 4) {
+    for other in all_lists([:small_a, :small_b], 2) {
+      expect_search_agreement(typed, [main, other], :ascii)
+    }
+  }
+}
+
+// Words of these letters match most texts of them, and overlap there.
+type CrowdedLetter = Letter where it is :small_a | :capital_a | :small_b | :space
+type Crowded = List<CrowdedLetter> where it.size <= 10
+
+test "many overlapping words move as the model's do" (
+  typed: Crowded,
+  texts: [Crowded; 3],
+  rule: Rule,
+) {
+  names: List<List<Letter>> = texts.map(text => text)
+  expect_search_agreement(typed, names, rule)
+  for length in 1..=3 {
+    words: List<List<Letter>> = typed.chunks(length).map(word => copy word)
+    expect_search_agreement(typed_as(words), names, rule)
   }
 }
 
