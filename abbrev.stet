@@ -9,7 +9,7 @@ must terminate
 
 import unicode
 import ./alignment { Candidate }
-import ./scoring { fits, is_no_later, score_of, spells }
+import ./scoring { MatchKey, fits, is_no_later, no_key, score_of, spells }
 import ./scoring { other_text_penalty, overlap_penalty }
 
 part search, proofs/abbrev, proofs/search
@@ -36,15 +36,17 @@ spec fn is_capital_of(capital: Char, small: Char) -> Bool {
 }
 
 // Two characters match if they have the same key.
-fn CaseRule.key(self, character: Char) -> Char {
-  match self {
+fn CaseRule.key(self, character: Char) -> MatchKey {
+  folded = match self {
     :exact => character
     :ignore_ascii => character.lower_ascii()
     :fold(fold) => fold(character)
   }
+
+  u32(Int(folded))
 }
 
-fn CaseRule.keys(self, characters: [Char]) -> List<Char> {
+fn CaseRule.keys(self, characters: [Char]) -> List<MatchKey> {
   claim result.size == characters.size
   claim every position, key in result { key == @key(characters[position]) }
 
@@ -52,7 +54,8 @@ fn CaseRule.keys(self, characters: [Char]) -> List<Char> {
 }
 
 // What someone has typed, ready to be tried on any number of texts.
-pub type Query { keys: List<Char>, case_rule: CaseRule }
+pub type Query { keys: List<MatchKey>, case_rule: CaseRule }
+  claim not @keys.has(no_key)
 
 pub fn Query.new(typed: Str, take case_rule: CaseRule = :ignore_ascii) -> Query {
   claim result.keys == case_rule.keys(typed.char_list()) and identical(result.case_rule, case_rule)

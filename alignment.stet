@@ -6,14 +6,15 @@
 
 must not panic
 
-import ./scoring { earned, end_of, fits, is_no_later, score_of, spells, word_bonus_at }
+import ./scoring { MatchKey, earned, end_of, fits, is_no_later, score_of, spells, word_bonus_at }
 import ./scoring { gap_penalty, run_bonus, skip_penalty, whole_text_bonus, word_bonus }
 import ./words
 
 part proofs/alignment, proofs/earliest
 
 // `keys` is the text under the case rule, and the query is under it too.
-pub data Candidate { query: [Char], keys: [Char], text: [Char] } where keys.size == text.size
+pub data Candidate { query: [MatchKey], keys: [MatchKey], text: [Char] }
+  where keys.size == text.size
 
 // The positions count characters from 0, and not bytes. There's one for each of the query's.
 pub data Alignment { score: Int, positions: List<Size> }

@@ -26,8 +26,14 @@ pub const other_text_penalty = 16
 // For each time that a word of a search uses a character that another word has already used.
 pub const overlap_penalty = 32
 
+// What a character is compared by, which is its code point under the case rule.
+pub type MatchKey = u32
+
+// No character has this key, so it can stand for one that mustn't be matched.
+pub const no_key: MatchKey = 0x110000
+
 // Whether the query from `letter` on is a subsequence of the keys from `at` on.
-pub spec fn fits(query: [Char], keys: [Char], letter: Int, at: Int) -> Bool {
+pub spec fn fits(query: [MatchKey], keys: [MatchKey], letter: Int, at: Int) -> Bool {
   decreases keys.size - at
   claim if result and 0 <= letter < query.size { query.size - letter <= keys.size - at }
 
@@ -38,7 +44,7 @@ pub spec fn fits(query: [Char], keys: [Char], letter: Int, at: Int) -> Bool {
 }
 
 // Whether the positions rise, and pick out the query from the keys.
-pub spec fn spells(query: [Char], keys: [Char], positions: [Size]) -> Bool {
+pub spec fn spells(query: [MatchKey], keys: [MatchKey], positions: [Size]) -> Bool {
   positions.size == query.size and every letter, position in positions {
     position < keys.size
       and keys[position] == query[letter]

@@ -36,7 +36,7 @@ spec fn rises(positions: [Size]) -> Bool {
   every at in 1..positions.size { positions[at - 1] < positions[at] }
 }
 
-proof fn fits_itself(keys: [Char], at: Int) {
+proof fn fits_itself(keys: [MatchKey], at: Int) {
   require 0 <= at
   decreases keys.size - at
   claim fits(keys, keys, at, at)

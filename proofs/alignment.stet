@@ -66,7 +66,7 @@ spec fn Candidate.has_rows(self, choices: [Choice], width: Int, first: Int) -> B
 }
 
 // Whatever fits from one position fits from an earlier one.
-pub proof fn fits_earlier(query: [Char], keys: [Char], letter: Int, early: Int, late: Int) {
+pub proof fn fits_earlier(query: [MatchKey], keys: [MatchKey], letter: Int, early: Int, late: Int) {
   require 0 <= letter, 0 <= early <= late
   decreases late - early
   claim if fits(query, keys, letter, late) { fits(query, keys, letter, early) }
@@ -75,7 +75,7 @@ pub proof fn fits_earlier(query: [Char], keys: [Char], letter: Int, early: Int, 
 }
 
 // If the query fits from a letter, what follows that letter fits one character later.
-pub proof fn next_letter_fits(query: [Char], keys: [Char], letter: Int, at: Int) {
+pub proof fn next_letter_fits(query: [MatchKey], keys: [MatchKey], letter: Int, at: Int) {
   require 0 <= letter, 0 <= at
   decreases keys.size - at
   claim if fits(query, keys, letter, at) { fits(query, keys, letter + 1, at + 1) }
@@ -83,7 +83,7 @@ pub proof fn next_letter_fits(query: [Char], keys: [Char], letter: Int, at: Int)
   if at < keys.size { next_letter_fits(query, keys, letter, at + 1) }
 }
 
-proof fn later_letters_fit(query: [Char], keys: [Char], letter: Int) {
+proof fn later_letters_fit(query: [MatchKey], keys: [MatchKey], letter: Int) {
   require 0 <= letter
   decreases letter
   claim if fits(query, keys, 0, 0) { fits(query, keys, letter, letter) }
@@ -120,7 +120,7 @@ proof fn gap_is_no_better(candidate: Candidate, letter: Int, start: Int, end: In
 }
 
 // After any alignment's first letters, the others fit.
-pub proof fn rest_fits(query: [Char], keys: [Char], positions: [Size], letter: Int) {
+pub proof fn rest_fits(query: [MatchKey], keys: [MatchKey], positions: [Size], letter: Int) {
   require spells(query, keys, positions), 0 <= letter <= positions.size
   decreases positions.size - letter
   claim fits(query, keys, letter, end_of(positions[..letter]))

@@ -161,7 +161,7 @@ proof fn word_is_in_phrase(words: [[Char]], at: Int, start: Int) {
   if at < words.size - 1 { word_is_in_phrase(words[..words.size - 1], at, start) }
 }
 
-proof fn a_run_fits(query: [Char], keys: [Char], start: Int, letter: Int) {
+proof fn a_run_fits(query: [MatchKey], keys: [MatchKey], start: Int, letter: Int) {
   require 0 <= letter, 0 <= start, start + query.size <= keys.size
   require every offset, key in query { keys[start + offset] == key }
   decreases query.size - letter
