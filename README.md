@@ -157,13 +157,21 @@ counts as a capital, and a letter that has no case counts as small. It follows t
   before a small letter, and `线` doesn't.
 - The S of `BEN'S` and the L of `URLs` start words.
 
-A search is scored in three steps:
+A search is scored in four steps:
 1. Each word is placed on its own. In each text it has a query's best alignment and score, less 16
    in any text but the first. It goes to the text where that's highest, or the earliest that ties.
-2. The item's score is the sum of its words' scores, less 32 each time that a word uses a character
+2. The item's total is the sum of its words' scores, less 32 each time that a word uses a character
    that another has already used. Its highlights are all of its words' characters.
-3. Two or more words are also joined by single spaces, in the order typed, and placed as one word
-   is. If that phrase scores at least as much, the item has its score and highlights instead.
+3. Each word has one turn to move, those with fewer characters first, and those as long in the order
+   typed. If it then shares a character with another word, it's placed again as in step 1, but only
+   on characters that no other word is using. Gaps and word starts still go by the text as written.
+   It moves there if that makes the total higher. Otherwise, or if there's no such place, it stays.
+4. Two or more words are also joined by single spaces, in the order typed, and placed as one word
+   is. If that phrase scores at least the total, the item has its score and highlights instead.
+
+So "shirt s" puts `["Shirt", "S"]` (192) before `["Shirt", "M"]` (168). **Words move once each, so
+they don't always reach the best arrangement.** Nor does a word that shares nothing move to make room
+for another.
 
 ## Cost
 An item that doesn't match costs a call of `text_of` and one scan. One that does takes time in
@@ -176,8 +184,9 @@ all did. A query of 1,000 characters that matched everywhere in a text of a mill
 
 In a search, an item that doesn't match costs a call of `texts_of` and at most one scan of its texts
 for each word. One that does takes time in proportion to its texts' total length times the length
-typed, where an empty text counts as one character. With no words, no text is read. A search for two
-words in a million items of two texts took 0.1 s if few matched, and 1 s if all did.
+typed, however many words overlap, where an empty text counts as one character. While its words are
+moving, it takes 8 more bytes for each of its characters. With no words, no text is read. A search
+for two words in a million items of two texts took 0.1 s if few matched, and 1 s if all did.
 
 Shorter first adds a scan of each match's text, or main text, and a sort of the matches by length.
 For a million matches, that took about 0.3 s more.
@@ -201,7 +210,7 @@ For a query:
 For a search:
 - Its words are the stretches between white space, and an item matches exactly when each of them
   matches one of its texts.
-- The score and the highlights follow the three steps under Scores. There's a list of positions for
+- The score and the highlights follow the four steps under Scores. There's a list of positions for
   each text, and each rises and lies inside its text.
 - For a list of names, a search for one word gives the same order, scores and highlights as a query
   with the same tie rule.
@@ -235,7 +244,7 @@ For both:
 ### What's only tested
 - That the scores in scoring.stet and the word starts in word_rules.stet are the ones under Scores.
   tests/model.tests compares the package with a separate model, which tries every alignment, knows
-  each kind of character and follows a search's three steps.
+  each kind of character and follows a search's four steps.
 - That `text_of` or `texts_of` is called once for each item, and ranking with one that has side
   effects.
 - That the standard library's white space is Unicode's, and that a search with no words reads no

@@ -5,7 +5,8 @@ part of abbrev
 // The words that someone has typed, ready to be tried on any number of items.
 pub type Search {
   words: List<Query>,
-  phrase: Query,  // The words, joined by single spaces.
+  phrase: Query,      // The words, joined by single spaces.
+  turns: List<Size>,  // The words' indexes, in the order that they may move.
 }
 
 // The words are split at white space before the case rule is applied, so it can't change them.
@@ -20,6 +21,7 @@ pub fn Search.new(typed: Str, case_rule: CaseRule = :ignore_ascii) -> Search {
   Search {
     words: words.map(word => Query { keys: case_rule.keys(word), case_rule }),
     phrase: Query { keys: case_rule.keys(phrase_of(words)), case_rule },
+    turns: List.filled_by(words.size, at => Size(at)).sorted_by(at => words[at].size),
   }
 }
 
@@ -100,7 +102,13 @@ pub fn Search.align(self, texts: [Text]) -> SearchAlignment? {
   // No word is scored until all of them are known to match.
   if not @matches(texts) { return none }
 
-  apart = combined(try @placements(texts), texts.size)
+  placements = try @placements(texts)
+  var apart = combined(placements, texts.size)
+
+  // Most items lose nothing to overlaps, and then no word would move.
+  if apart.score < placements.sum(placement => i128(placement.score)) {
+    apart = combined(@after_turns(texts, placements), texts.size)
+  }
 
   if @words.size >= 2 and @phrase.place(texts) is some(phrase) and phrase.score >= apart.score {
     return combined([phrase], texts.size)
@@ -123,34 +131,41 @@ fn Search.placements(self, texts: [Text]) -> List<Placement>? {
 // Where a word goes: `at` is the index of its text, and the score allows for which text that is.
 data Placement { at: Size, score: Int, positions: List<Size> }
 
-// Picks the text where this word scores most, or the earliest of those that tie.
-fn Query.place(self, texts: [Text]) -> Placement? {
-  claim (result is not none) == any text in texts { @matches(text) }
+// Picks the text where this word scores most, or the earliest of those that tie. If it's given what
+// the other words use, it keeps off those characters.
+fn Query.place(self, texts: [Text], others: read Usage? = none) -> Placement? {
+  proved require if others is some(usage) { usage.covers(texts) and not @keys.is_empty() }
+  claim if others is none {
+    (result is not none) == any text in texts { @matches(text) }
+  }
+
   claim if result is some(placed) {
     placed.at < texts.size
-      and @align(texts[placed.at]) is some(best)
+      and @align_in(texts, placed.at, others) is some(best)
       and placed.score == best.score - penalty_in(placed.at)
       and placed.positions == best.positions
   }
 
-  claim every at, text in texts {
-    @align(text) returns _
-      and if @align(text) is some(other) { result is some(placed) and placed.beats(other, at) }
+  claim every at in 0..texts.size {
+    @align_in(texts, at, others) returns _
+      and if @align_in(texts, at, others) is some(other) {
+        result is some(placed) and placed.beats(other, at)
+      }
   }
 
   var best: Placement? = none
-  for at, text in texts {
+  for at in 0..texts.size {
     invariant if best is some(placed) { placed.at < at }
 
     // The best so far beats each text that has been tried.
     invariant every earlier in 0..at {
-      @align(texts[earlier]) returns _
-        and if @align(texts[earlier]) is some(other) {
+      @align_in(texts, earlier, others) returns _
+        and if @align_in(texts, earlier, others) is some(other) {
           best is some(placed) and placed.beats(other, earlier)
         }
     }
 
-    Alignment { score, positions } = @align(text) else continue
+    Alignment { score, positions } = @align_in(texts, at, others) else continue
     placed = Placement {
       at,
       score: score - if at == 0 { 0 } else { other_text_penalty },
@@ -162,6 +177,13 @@ fn Query.place(self, texts: [Text]) -> Placement? {
   }
 
   best
+}
+
+fn Query.align_in(self, texts: [Text], at: Size, others: read Usage?) -> Alignment? {
+  require at < texts.size
+  proved require if others is some(usage) { usage.covers(texts) and not @keys.is_empty() }
+
+  if others is some(usage) { @align_unused(texts[at], usage.counts[at]) } else { @align(texts[at]) }
 }
 
 spec fn penalty_in(at: Int) -> Int {

@@ -95,6 +95,23 @@ test "a move that gains nothing isn't made" {
   expect aligned("ab ab", ["abc", "a{"x".repeat(11)}b"]) == (65, [[0, 1], [0, 12]])
 }
 
+test "words with as many characters move in the order typed, whatever their bytes" {
+  texts: List<Text> = ["aBé", "ab-", "bé-"]
+  expect aligned("ab bé", texts) == (48 + 60, [[1, 2], [0, 1], []])
+  expect aligned("bé ab", texts) == (64 + 48, [[0, 1], [], [0, 1]])
+}
+
+test "a character that's in use still makes a gap, and no word starts after it" {
+  expect aligned("ac b ac", ["ac", "aBc"]) == (72 + 12 + (32 - 5 - 16), [[0, 1], [0, 1, 2]])
+}
+
+fn fold_to(_character: Char, folded: Char) -> Char { folded }
+
+test "no case rule lets a word move onto a character that's in use" {
+  search = Search("a b", :fold(fold_to(_, each('\0', '-', '\u{10ffff}'))))
+  expect search.align(["x", "y"]) == SearchAlignment { score: 40 + 24, positions: [[0], [0]] }
+}
+
 test "a search matches however poor its score" {
   expect aligned("ab ab", ["xa{"x".repeat(100_000)}b"]) == (2 * -100_008 - 64, [[1, 100_002]])
 }

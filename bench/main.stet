@@ -39,7 +39,7 @@ fn main() {
   time("every cell matches", long_query, ["a".repeat(1_000_000)])
   time("a long text that doesn't match", long_query, ["b".repeat(100_000_000)])
 
-  for typed in ["", "e", "acme e", "milk whole", "zzz milk"] {
+  for typed in ["", "e", "acme e", "milk whole", "acme a", "zzz milk"] {
     time_search("'{typed}'", Search(typed), names)
   }
 

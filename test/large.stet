@@ -75,6 +75,20 @@ fn check_many_words() {
   check(found.score == 64 and found.positions == [[0, 1]], "many words")
 }
 
+// Every word but one moves, each to a text that no other word is using.
+fn check_many_moves() {
+  found = Search("ab ".repeat(2000)).align(List.filled(2000, "ab")) else panic("no match")
+  check(found.score == 2000 * (72 - 16) + 16, "the score for many moves")
+  check(found.positions.all(used => used == [0, 1]), "many moves")
+}
+
+// The words overlap, and the long one's table for the last text would be far too large.
+fn check_move_past_mismatch() {
+  word = "b{"a".repeat(100_000)}"
+  found = Search("{word} b").align([word, "a".repeat(10_000_000)]) else panic("no match")
+  check(found.positions[1].is_empty(), "a move past a mismatch")
+}
+
 fn check_many_texts() {
   texts = List.filled_by(1_000_000, n => "{n}")
   found = Search("999999 7").align(texts) else panic("no match")
@@ -118,6 +132,8 @@ fn main() {
   check_many_searched_items()
   check_missing_word()
   check_many_words()
+  check_many_moves()
+  check_move_past_mismatch()
   check_many_texts()
   check_long_phrase()
   check_no_words()
