@@ -11,7 +11,12 @@ trap 'rm -rf "$work"' EXIT
 mkdir "$work/before" "$work/now"
 git archive $baseline | tar -x -C "$work/before"
 cp -R ./*.stet proofs bench "$work/now"
-builds="now"
+
+# The speed mustn't depend on the compiler seeing where a query was made, as it can't for a caller
+# that stores one or is handed one.
+cp -R "$work/now" "$work/handed"
+sed -i -e '1i import hint' -e '/^fn time(/a\  hint.no_inline()' "$work/handed/bench/main.stet"
+builds="now handed"
 
 for build in before $builds; do
   # It stops after the plain queries. The rest is still built, since that affects what's inlined.
