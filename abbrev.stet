@@ -73,6 +73,18 @@ pub fn Query.matches(self, text: Str) -> Bool {
   claim CaseRule.key.calls.size <= if @keys.is_empty() { 0 } else { keys.size }
 
   if @keys.is_empty() { return true }
+
+  // The default rule gets its own copy of the scan, which needn't ask at each character which rule
+  // it has. slow/speed.sh checks what that saves.
+  if @case_rule is :ignore_ascii { @scan(text, :ignore_ascii) } else { @scan(text, @case_rule) }
+}
+
+inline fn Query.scan(self, text: Str, case_rule: CaseRule) -> Bool {
+  require not @keys.is_empty()
+  spec keys = case_rule.keys(text.char_list())
+  claim result == fits(@keys, keys, 0, 0)
+  claim CaseRule.key.calls.size <= keys.size
+
   var found = 0
   spec var at = 0
   for character in text.chars {
@@ -83,7 +95,7 @@ pub fn Query.matches(self, text: Str) -> Bool {
 
     proof alignment.next_letter_fits(@keys, keys, found, at)
     spec at += 1
-    if @case_rule.key(character) == @keys[found] {
+    if case_rule.key(character) == @keys[found] {
       found += 1
       if found == @keys.size { return true }
     }
@@ -243,6 +255,9 @@ pub fn Query.rank<Item>(
       matches.push(found)
     }
   }
+
+  // An empty query's matches all tie, so they're in order already.
+  if @keys.is_empty() { return matches }
 
   // Sorts are stable, so the one by score leaves its ties in this order.
   if is_by_length {
