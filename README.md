@@ -131,6 +131,40 @@ A character is a code point, and not what a reader sees as one. A rule maps one 
 "ß" can't match "ss". Nothing is normalized, so if an accent may be written in two ways, pass the
 query and the texts through `unicode.nfc` first, and draw the text that you passed.
 
+## Punctuation
+**Punctuation has to match exactly,** in queries and searches alike. "ben's" misses Ben’s, which has
+a curly apostrophe, and "coca-cola" misses Coca Cola. A search for "coca cola" puts
+`["Fanta", "Coca Cola"]` (280) before `["Coca-Cola"]` (252). A folding of your own mends all three.
+It takes the default rule's place, so it has to fold case too.
+
+```stet
+import local/abbrev { Search }
+
+fn loosely(character: Char) -> Char {
+  match character {
+    '’' => '\''
+    '-' => ' '
+    else => character.lower_ascii()
+  }
+}
+
+fn main() {
+  items: List<List<Text>> = [["Ben’s"], ["Fanta", "Coca Cola"], ["Coca-Cola"]]
+  for typed in ["ben's", "coca-cola", "coca cola"] {
+    for found in Search(typed, :fold(loosely)).rank(items, texts => texts) {
+      Console.print("{typed}: {found.item.join(", ")} ({found.score})")
+    }
+  }
+}
+```
+```text
+ben's: Ben’s (168)
+coca-cola: Coca-Cola (296)
+coca-cola: Fanta, Coca Cola (280)
+coca cola: Coca-Cola (296)
+coca cola: Fanta, Coca Cola (280)
+```
+
 ## Scores
 | For | Points |
 |-|-:|

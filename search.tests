@@ -240,6 +240,33 @@ test "ending a word earns nothing" {
     == [(1, 96, [[0, 1, 2]]), (0, 92, [[7, 8, 9]])]
 }
 
+fn scores(search: Search, items: [List<Text>]) -> List<(Size, i128)> {
+  results(search, items).map(((index, score, _)) => (index, score))
+}
+
+const punctuated: List<List<Text>> = [["Ben’s"], ["Fanta", "Coca Cola"], ["Coca-Cola"]]
+
+test "punctuation has to match exactly" {
+  expect scores(Search("ben's"), punctuated).is_empty()
+  expect scores(Search("coca-cola"), punctuated) == [(2, 296)]
+  expect scores(Search("coca cola"), punctuated) == [(1, 280), (2, 252)]
+}
+
+// This is the folding that README.md shows.
+fn loosely(character: Char) -> Char {
+  match character {
+    '’' => '\''
+    '-' => ' '
+    else => character.lower_ascii()
+  }
+}
+
+test "a caller's folding can loosen punctuation" {
+  expect scores(Search("ben's", :fold(loosely)), punctuated) == [(0, 168)]
+  expect scores(Search(each("coca-cola", "coca cola"), :fold(loosely)), punctuated)
+    == [(2, 296), (1, 280)]
+}
+
 test "five litres come before half a litre" {
   expect results(Search("water 5l"), [["Water 0.5L"], ["Water 1,5L"], ["Water Still 5L"]]) == [
     (2, 246, [[0, 1, 2, 3, 4, 5, 12, 13]]),
