@@ -88,6 +88,39 @@ search for `"a  b"`, with two spaces, puts `"a b c"` (96) before `"a  b"` (91).
 **Look up an exact code first,** before you search, since a code that's typed in full can lose to
 part of a name. "1234" puts `["12340 Bolt", "8"]` (128) before `["Tea", "1234"]` (120).
 
+## If a lookup can fail
+**Getting an item's text mustn't fail.** Stet refuses a program whose `text_of`, for a query, or
+`texts_of`, for a search, can fail. Get the texts first, where you can handle a failure or pass it
+on, and rank those. A match's `index` then leads back to its item.
+
+```stet
+import local/abbrev { Query }
+
+data UnknownCode { code: Int }
+
+fn name_of(code: Int) -> Text {
+  match code {
+    41 => "Rice"
+    42 => "Green Tea"
+    else => fail UnknownCode { code }
+  }
+}
+
+fn main() {
+  codes = [41, 42]
+  names = codes.map(code => name_of(code))
+  for found in Query("tea").rank(names, name => name) {
+    Console.print("{codes[found.index]}: {found.item}")
+  }
+}
+```
+```text
+42: Green Tea
+```
+
+Or `catch` the failure inside your function, and give a text to use in its place. An empty text, or
+an empty list of texts, leaves the item out unless nothing is typed.
+
 ## Ties
 Items with the same score stay in the order given. To let a tie go to the shorter text, pass
 `:shorter_first` to a query's or a search's `rank`, under any case rule. That argument is a

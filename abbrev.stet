@@ -163,7 +163,8 @@ pub type TieRule =
   | shorter_first  // Texts with fewer characters come first, and those as long keep their order.
 
 // Returns the items that match, best first, and those that tie go by the tie rule. An empty query
-// returns them all as given, whatever that rule. `text_of` is called once for each item.
+// returns them all as given, whatever that rule. `text_of` is called once for each item, and
+// mustn't fail.
 pub fn Query.rank<Item>(
   self,
   items: [Item],

@@ -266,7 +266,7 @@ pub data SearchMatch<Item> {
 
 // Returns the items that match, best first, and those that tie go by the tie rule, which only looks
 // at their main texts. A search with no words returns them all as given, whatever that rule.
-// `texts_of` is called once for each item, and gives its main text first.
+// `texts_of` is called once for each item, gives its main text first, and mustn't fail.
 pub fn Search.rank<Item>(
   self,
   items: [Item],
