@@ -200,6 +200,12 @@ spec fn Placement.beats(self, other: Alignment, at: Int) -> Bool {
 fn combined(placements: [Placement], text_count: Size) -> SearchAlignment {
   proved require every placement in placements { placement.at < text_count }
   claim result.positions.size == text_count and result.combines(placements)
+  claim if every placement in placements { rises(placement.positions) } {
+    result.score == total_of(placements)
+  } by {
+    combining_gives_the_total(result, placements)
+  }
+
   claim if placements.size == 1 and rises(placements[0].positions) {
     result.score == placements[0].score
       and result.positions[placements[0].at] == placements[0].positions
@@ -249,10 +255,30 @@ spec fn SearchAlignment.combines(self, placements: [Placement]) -> Bool {
 
 // Whether these are the positions that the words use in one text.
 spec fn has_just(used: [Size], at: Int, placements: [Placement]) -> Bool {
-  every position: Size {
-    used.has(position)
-      == any placement in placements { placement.at == at and placement.positions.has(position) }
-  }
+  every position: Size { used.has(position) == is_used(placements, at, position) }
+}
+
+spec fn is_used(placements: [Placement], at: Int, position: Size) -> Bool {
+  any placement in placements { placement.uses(at, position) }
+}
+
+spec fn Placement.uses(self, at: Int, position: Size) -> Bool {
+  @at == at and @positions.has(position)
+}
+
+// How many of this word's characters the others use.
+spec fn Placement.shared_count(self, others: [Placement]) -> Int {
+  @positions.count(position => is_used(others, @at, position))
+}
+
+// The sum of the words' scores, less the penalty each time that one uses a character that an
+// earlier one has.
+spec fn total_of(placements: [Placement]) -> Int {
+  claim result <= placements.sum(placement => placement.score)
+
+  last = placements.last() else return 0
+  earlier = placements[..placements.size - 1]
+  total_of(earlier) + last.score - overlap_penalty * last.shared_count(earlier)
 }
 
 // An item that a search found. It's borrowed from the caller's list, where it's at `index`. There's
