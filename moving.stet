@@ -4,39 +4,133 @@ part of abbrev
 
 // Returns where the words are after their turns, given where each was placed on its own.
 fn Search.after_turns(self, texts: [Text], first: [Placement]) -> List<Placement> {
+  proved require @are_spelled(texts, first)
+  claim @are_spelled(texts, result)
+
   var usage = Usage(texts, first), placements = copy first
   for word in @turns {
-    usage.add(first[word], -1)
-    if @words[word].better_place(texts, first[word], usage) is some(better) {
-      placements[word] = better
-    }
+    invariant @are_spelled(texts, placements) and usage.tallies(texts, placements)
 
-    usage.add(placements[word], 1)
+    @words[word].take_turn(texts, word, edit placements, edit usage)
   }
 
   placements
 }
 
-// Returns where this word moves to, or none if it stays. `others` is what the other words use.
-fn Query.better_place(self, texts: [Text], placed: Placement, others: Usage) -> Placement? {
-  shared_count = placed.positions.count(position => others.counts[placed.at][position] > 0)
+// Gives this word its turn. Its placement is the one at `word`.
+fn Query.take_turn(
+  self,
+  texts: [Text],
+  word: Size,
+  edit placements: [Placement],
+  edit usage: Usage,
+) {
+  proved require word < placements.size and @is_spelled(texts, placements[word])
+  proved require usage.tallies(texts, placements)
+  proved require every placement in placements { rises(placement.positions) }
+
+  spec others = old placements.without(word)
+  claim placements == (old placements).with_item_at(word, placements[word])
+  claim @is_spelled(texts, placements[word]) and usage.tallies(texts, placements)
+  claim @had_turn(texts, others, old placements[word], placements[word])
+
+  usage.add(placements[word], -1)
+  prove usage.tallies(texts, others)
+  if @better_place(texts, placements[word], usage, proof_only(others)) is some(better) {
+    placements[word] = better
+  }
+
+  prove placements.without(word) == others
+  usage.add(placements[word], 1)
+}
+
+// Returns where this word moves to, or none if it stays. `usage` is what the other words use.
+fn Query.better_place(
+  self,
+  texts: [Text],
+  placed: Placement,
+  usage: Usage,
+  others: ProofOnly<List<Placement>>,
+) -> Placement? {
+  proved require usage.tallies(texts, others) and @is_spelled(texts, placed)
+  claim @had_turn(texts, others, placed, result else placed)
+
+  shared_count = placed.positions.count(position => usage.counts[placed.at][position] > 0)
+  prove shared_count == placed.shared_count(others)
   if shared_count == 0 { return none }
 
-  free = try @place(texts, others)
-  if free.score > placed.score - overlap_penalty * shared_count { free } else { none }
+  prove total_of(others + [placed])
+    == total_of(others) + placed.score - overlap_penalty * shared_count
+  prove every free: Placement {
+    if @is_free(texts, others, free) { total_of(others + [free]) == total_of(others) + free.score }
+  }
+
+  best = @place(texts, usage)
+  prove if best is some(found) { @is_free(texts, others, found) }
+  prove every free: Placement {
+    if @is_free(texts, others, free) { best is some(found) and found.is_preferred_to(free) }
+  } by {
+    prove are_unused(free.positions, usage.counts[free.at])
+    prove @align_in(texts, free.at, usage) is not none
+  }
+
+  free = try best
+  if free.score > i128(placed.score) - overlap_penalty * shared_count { free } else { none }
 }
 
 // As `align`, but with just the characters whose count is 0. The others still make gaps and decide
 // where words start.
 fn Query.align_unused(self, text: Str, counts: [Int]) -> Alignment? {
+  proved require not @keys.is_empty() and counts.size == text.char_list().size
+
+  spec all_keys = @case_rule.keys(text.char_list())
+  claim if result is some(best) {
+    spells(@keys, all_keys, best.positions)
+      and are_unused(best.positions, counts)
+      and best.score == score_of(text.char_list(), best.positions)
+  }
+
+  // This leaves room to take a penalty off a score.
+  claim if result is some(best) {
+    best.score >= -(scoring.gap_penalty + scoring.skip_penalty) * counts.size
+  }
+
+  claim every other: List<Size> {
+    if spells(@keys, all_keys, other) and are_unused(other, counts) {
+      result is some(best)
+        and score_of(text.char_list(), other) <= best.score
+        and if score_of(text.char_list(), other) == best.score {
+          is_no_later(best.positions, other)
+        }
+    }
+  }
+
+  prove every other: List<Size> {
+    if spells(@keys, all_keys, other) { fits(@keys, all_keys, 0, 0) }
+  } by {
+    alignment.rest_fits(@keys, all_keys, other, 0)
+  }
+
   if not @matches(text) { return none }
   characters = text.char_list()
   var keys = @case_rule.keys(characters)
   for position, count in counts {
+    invariant keys.size == counts.size and every at, key in keys {
+      key == if at < position and counts[at] > 0 { no_key } else { all_keys[at] }
+    }
+
     if count > 0 { keys[position] = no_key }
   }
 
+  prove every other: List<Size> {
+    spells(@keys, keys, other) == (spells(@keys, all_keys, other) and are_unused(other, counts))
+  }
+
   Candidate { query: @keys, keys, text: characters }.best()
+}
+
+spec fn are_unused(positions: [Size], counts: [Int]) -> Bool {
+  every position in positions { position < counts.size and counts[position] <= 0 }
 }
 
 // How many words use each character of each text. With this, a turn needn't look at the other
@@ -44,16 +138,111 @@ fn Query.align_unused(self, text: Str, counts: [Int]) -> Alignment? {
 type Usage { counts: List<List<Int>> }
 
 fn Usage.new(texts: [Text], placements: [Placement]) -> Usage {
+  proved require every placement in placements { placement.is_inside(texts) }
+  claim result.tallies(texts, placements)
+
   var usage = Usage { counts: texts.map(text => List.filled(text.char_count(), 0)) }
-  for placement in placements { usage.add(placement, 1) }
+  for done, placement in placements {
+    invariant usage.tallies(texts, placements[..done])
+
+    usage.add(placement, 1)
+  }
+
   usage
 }
 
-fn Usage.add(edit self, placement: Placement, change: Int) {
-  for position in placement.positions { @counts[placement.at][position] += change }
+type CountChange = Int where -1 <= it <= 1
+
+fn Usage.add(edit self, placement: Placement, change: CountChange) {
+  proved require placement.at < @counts.size and rises(placement.positions)
+  proved require every position in placement.positions {
+    position < @counts[placement.at].size and 0 <= @counts[placement.at][position] <= 1 << 56
+  }
+
+  claim @counts.size == old @counts.size and every at, counts in @counts {
+    counts.size == old @counts[at].size and every position, count in counts {
+      count == old @counts[at][position] + if placement.uses(at, position) { change } else { 0 }
+    }
+  }
+
+  for done, position in placement.positions {
+    invariant @counts.size == old @counts.size and every at, counts in @counts {
+      counts.size == old @counts[at].size and every each, count in counts {
+        count
+          == old @counts[at][each]
+            + if at == placement.at and placement.positions[..done].has(each) { change } else { 0 }
+      }
+    }
+
+    @counts[placement.at][position] += change
+  }
 }
 
 spec fn Usage.covers(self, texts: [Text]) -> Bool {
   @counts.size == texts.size
     and every at, text in texts { @counts[at].size == text.char_list().size }
+}
+
+spec fn Usage.tallies(self, texts: [Text], placements: [Placement]) -> Bool {
+  @covers(texts) and every at, counts in @counts {
+    every position, count in counts {
+      count == placements.count(placement => placement.uses(at, position))
+    }
+  }
+}
+
+spec fn Placement.is_inside(self, texts: [Text]) -> Bool {
+  @at < texts.size
+    and rises(@positions)
+    and every position in @positions { position < texts[@at].char_list().size }
+}
+
+// Whether the placement spells this word, in order, within one text, and has the score for that.
+spec fn Query.is_spelled(self, texts: [Text], placed: Placement) -> Bool {
+  placed.at < texts.size
+    and spells(@keys, @case_rule.keys(texts[placed.at].char_list()), placed.positions)
+    and placed.is_inside(texts)
+    and placed.score
+      == score_of(texts[placed.at].char_list(), placed.positions) - penalty_in(placed.at)
+}
+
+spec fn Search.are_spelled(self, texts: [Text], placements: [Placement]) -> Bool {
+  placements.size == @words.size
+    and every at, word in @words { word.is_spelled(texts, placements[at]) }
+}
+
+// Whether the word could go here without using any character that the others do.
+spec fn Query.is_free(self, texts: [Text], others: [Placement], placed: Placement) -> Bool {
+  @is_spelled(texts, placed)
+    and every position in placed.positions { not is_used(others, placed.at, position) }
+}
+
+// Whether it scores more than the other, or ties and is in an earlier text or no later in the same.
+spec fn Placement.is_preferred_to(self, other: Placement) -> Bool {
+  if @score != other.score { return @score > other.score }
+  if @at != other.at { @at < other.at } else { is_no_later(@positions, other.positions) }
+}
+
+// Whether a turn takes this word from `before` to `after`, while the other words are at `others`.
+// It moves to its best free place exactly when it shares a character and that raises the total.
+spec fn Query.had_turn(
+  self,
+  texts: [Text],
+  others: [Placement],
+  before: Placement,
+  after: Placement,
+) -> Bool {
+  total = total_of(others + [before])
+  if after == before {
+    before.shared_count(others) == 0 or every free: Placement {
+      if @is_free(texts, others, free) { total_of(others + [free]) <= total }
+    }
+  } else {
+    before.shared_count(others) > 0
+      and total_of(others + [after]) > total
+      and @is_free(texts, others, after)
+      and every free: Placement {
+        if @is_free(texts, others, free) { after.is_preferred_to(free) }
+      }
+  }
 }

@@ -8,6 +8,19 @@ pub type Search {
   phrase: Query,      // The words, joined by single spaces.
   turns: List<Size>,  // The words' indexes, in the order that they may move.
 }
+  // Each word has one turn.
+  claim @turns.size == @words.size and every word in @turns { word < @words.size }
+  claim every word in 0..@words.size { @turns.has(word) }
+  claim every later in 0..@turns.size {
+    every earlier in 0..later { moves_before(@words, @turns[earlier], @turns[later]) }
+  }
+
+// Words with fewer characters move first, and those as long in the order typed.
+spec fn moves_before(words: [Query], one: Int, other: Int) -> Bool {
+  size = words.get(one)?.keys.size else 0
+  other_size = words.get(other)?.keys.size else 0
+  if size != other_size { size < other_size } else { one < other }
+}
 
 // The words are split at white space before the case rule is applied, so it can't change them.
 pub fn Search.new(typed: Str, case_rule: CaseRule = :ignore_ascii) -> Search {
@@ -152,6 +165,8 @@ fn Query.place(self, texts: [Text], others: read Usage? = none) -> Placement? {
         result is some(placed) and placed.beats(other, at)
       }
   }
+
+  claim if result is some(placed) { @is_spelled(texts, placed) }
 
   var best: Placement? = none
   for at in 0..texts.size {
