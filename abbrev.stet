@@ -12,7 +12,7 @@ import ./alignment { Candidate }
 import ./scoring { MatchKey, fits, is_no_later, no_key, score_of, spells }
 import ./scoring { other_text_penalty, overlap_penalty }
 
-part search, moving, proofs/abbrev, proofs/search, proofs/totals
+part search, moving, proofs/abbrev, proofs/moving, proofs/search, proofs/totals
 
 // A score, where higher is better, and the positions of the characters to highlight.
 pub type Alignment = alignment.Alignment

@@ -7,14 +7,90 @@ fn Search.after_turns(self, texts: [Text], first: [Placement]) -> List<Placement
   proved require @are_spelled(texts, first)
   claim @are_spelled(texts, result)
 
-  var usage = Usage(texts, first), placements = copy first
-  for word in @turns {
-    invariant @are_spelled(texts, placements) and usage.tallies(texts, placements)
+  // Each word has one turn, when the words that move before it have had theirs.
+  claim every word, query in @words {
+    query.had_turn(texts, @others_at_turn(word, first, result), first[word], result[word])
+  }
 
+  // The rest say what moving must never do, whatever that rule is. It never lowers the total.
+  claim total_of(result) >= total_of(first)
+
+  // If the words share no character, none moves.
+  claim if are_apart(first) { result == first }
+
+  // A word that moves ends up on characters that no other word uses.
+  claim every word, placed in result {
+    if placed != first[word] { is_alone(result, word) }
+  }
+
+  claim if @words.is_empty() { CaseRule.keys never called and Candidate.best never called }
+
+  var usage = Usage(texts, first), placements = copy first
+  for done, word in @turns {
+    invariant @are_spelled(texts, placements) and usage.tallies(texts, placements)
+    invariant every turn in done..@turns.size { placements[@turns[turn]] == first[@turns[turn]] }
+    invariant every turn in 0..done {
+      each = @turns[turn]
+      @words[each].had_turn(
+        texts,
+        @others_at_turn(each, first, placements),
+        first[each],
+        placements[each],
+      )
+    }
+
+    invariant total_of(placements) >= total_of(first)
+    invariant if are_apart(first) { placements == first }
+    invariant every each, placed in placements {
+      if placed != first[each] { is_alone(placements, each) }
+    }
+
+    spec before = placements
     @words[word].take_turn(texts, word, edit placements, edit usage)
+    proof turn_harms_no_word(@words[word], texts, before, word, placements)
+    prove @others_at_turn(word, first, placements) == before.without(word) by {
+      prove every other in 0..@words.size {
+        before[other]
+          == if moves_before(@words, other, word) { placements[other] } else { first[other] }
+      }
+    }
+
+    prove every turn in 0..done {
+      @others_at_turn(@turns[turn], first, placements)
+        == @others_at_turn(@turns[turn], first, before)
+    } by {
+      later_move_is_unseen(self, @turns[turn], word, first, before, placements)
+    }
   }
 
   placements
+}
+
+// Where the other words are at this word's turn, given where all of them are at first and at last.
+spec fn Search.others_at_turn(
+  self,
+  word: Int,
+  first: [Placement],
+  last: [Placement],
+) -> [Placement] {
+  require 0 <= word < first.size == last.size
+  claim result.size == first.size - 1
+
+  range_list(0, first.size)
+    .map(other => if moves_before(@words, other, word) { last[other] } else { first[other] })
+    .without(word)
+}
+
+spec fn are_apart(placements: [Placement]) -> Bool {
+  every word in 0..placements.size { is_alone(placements, word) }
+}
+
+// Whether no other word uses any of this one's characters.
+spec fn is_alone(placements: [Placement], word: Int) -> Bool {
+  every other, placed in placements {
+    other == word
+      or every position in placed.positions { not placements[word].uses(placed.at, position) }
+  }
 }
 
 // Gives this word its turn. Its placement is the one at `word`.

@@ -90,16 +90,27 @@ pub fn Search.align(self, texts: [Text]) -> SearchAlignment? {
     }
   }
 
-  // It's the words, each placed on its own, unless the phrase scores at least as much.
+  // It's the words, each placed on its own and then given its turn to move, unless the phrase
+  // scores at least as much.
   claim if result is some(found) {
-    @placements(texts) is some(placements) and {
-      apart = combined(placements, texts.size)
-      if @words.size >= 2 and @phrase.place(texts) is some(phrase) and phrase.score >= apart.score {
+    @placements(texts) is some(first) and {
+      last = if are_apart(first) { first } else { @after_turns(texts, first) }
+      total = total_of(last)
+      if @words.size >= 2 and @phrase.place(texts) is some(phrase) and phrase.score >= total {
         found.score == phrase.score and found.combines([phrase])
       } else {
-        found == apart
+        found.score == total and found.combines(last)
       }
     }
+  }
+
+  // No item scores less than it would if its words couldn't move.
+  claim if result is some(found) {
+    @placements(texts) is some(first)
+      and found.score >= total_of(first)
+      and if @words.size >= 2 and @phrase.place(texts) is some(phrase) {
+        found.score >= phrase.score
+      }
   }
 
   claim if @words.is_empty() {
@@ -119,6 +130,9 @@ pub fn Search.align(self, texts: [Text]) -> SearchAlignment? {
   var apart = combined(placements, texts.size)
 
   // Most items lose nothing to overlaps, and then no word would move.
+  proof no_penalty_means_apart(placements)
+  prove apart.score == total_of(placements)
+  prove if @words.is_empty() { apart.score == 0 and placements.is_empty() }
   if apart.score < placements.sum(placement => i128(placement.score)) {
     apart = combined(@after_turns(texts, placements), texts.size)
   }
@@ -135,6 +149,8 @@ fn Search.placements(self, texts: [Text]) -> List<Placement>? {
   claim if result is some(all) {
     all.size == @words.size and every at, word in @words { word.place(texts) == all[at] }
   }
+
+  claim if result is some(all) { @are_spelled(texts, all) }
 
   var placements = List<Placement>()
   for word in @words { placements.push(try word.place(texts)) }

@@ -96,26 +96,47 @@ proof fn longer_main_text_earns_less(
   require texts.size > 0, texts[0].char_list().size > joined(words).size
   claim if search.align(texts) is some(found) { found.score < full_marks(joined(words).size) }
 
-  placed_earns_at_most_full_marks(search.phrase, texts)
-  if search.placements(texts) is some(placements) {
-    // At best, each word is one of the other texts.
-    prove every at, placement in placements { placement.score <= full_marks(words[at].size) } by {
-      // The same bound as for the phrase.
-      placed_earns_at_most_full_marks(search.words[at], texts)
-    }
+  if search.phrase.place(texts) is some(phrase) {
+    placed_earns_at_most_full_marks(search.phrase, texts, phrase)
+  }
 
-    a_space_earns_more_than_a_whole_word(placements, words)
+  if search.placements(texts) is some(first) {
+    words_earn_less(search, words, case_rule, texts, first)
+    if search.after_turns(texts, first) returns last {
+      words_earn_less(search, words, case_rule, texts, last)
+    }
   }
 }
 
-proof fn placed_earns_at_most_full_marks(word: Query, texts: [Text]) {
-  require texts.size > 0
-  claim if word.place(texts) is some(placed) {
-    placed.score <= full_marks(word.keys.size)
-      and if texts[0].char_list().size > word.keys.size {
-        placed.score < full_marks(word.keys.size)
-      }
+// This holds wherever the words are, so it doesn't depend on how they move.
+proof fn words_earn_less(
+  search: Search,
+  words: [[Char]],
+  case_rule: CaseRule,
+  texts: [Text],
+  placements: [Placement],
+) {
+  require search.is_search_for(words, case_rule), words.size > 0
+  require texts.size > 0, texts[0].char_list().size > joined(words).size
+  require search.are_spelled(texts, placements)
+  claim total_of(placements) < full_marks(joined(words).size)
+
+  // At best, each word is one of the other texts.
+  prove every at, placement in placements { placement.score <= full_marks(words[at].size) } by {
+    // The same bound as for the phrase.
+    placed_earns_at_most_full_marks(search.words[at], texts, placement)
   }
+
+  placed_earns_at_most_full_marks(search.words[0], texts, placements[0])
+  a_space_earns_more_than_a_whole_word(placements, words)
+}
+
+proof fn placed_earns_at_most_full_marks(word: Query, texts: [Text], placed: Placement) {
+  require word.is_spelled(texts, placed)
+  claim placed.score <= full_marks(word.keys.size)
+  claim if texts[0].char_list().size > word.keys.size { placed.score < full_marks(word.keys.size) }
+
+  earns_at_most_full_marks(texts[placed.at].char_list(), placed.positions)
 }
 
 // Each word may be a whole text, but a phrase earns more than that for each of its spaces.
