@@ -73,6 +73,8 @@ spec fn Search.others_at_turn(
   first: [Placement],
   last: [Placement],
 ) -> [Placement] {
+  opaque
+
   require 0 <= word < first.size == last.size
   claim result.size == first.size - 1
 
@@ -275,6 +277,12 @@ spec fn Placement.is_inside(self, texts: [Text]) -> Bool {
 
 // Whether the placement spells this word, in order, within one text, and has the score for that.
 spec fn Query.is_spelled(self, texts: [Text], placed: Placement) -> Bool {
+  opaque
+
+  claim if result {
+    placed.is_inside(texts) and placed.positions.size == @keys.size
+  }
+
   placed.at < texts.size
     and spells(@keys, @case_rule.keys(texts[placed.at].char_list()), placed.positions)
     and placed.is_inside(texts)
@@ -308,6 +316,8 @@ spec fn Query.had_turn(
   before: Placement,
   after: Placement,
 ) -> Bool {
+  opaque
+
   total = total_of(others + [before])
   if after == before {
     before.shared_count(others) == 0 or every free: Placement {

@@ -31,10 +31,12 @@ pub fn Search.new(typed: Str, case_rule: CaseRule = :ignore_ascii) -> Search {
 
   characters = typed.char_list()
   words = characters.split_where(character => character.is_space()).filter(word => word.size > 0)
+  var by_size = List.filled_by(words.size, at => (words[at].size, Size(at)))
+  by_size.sort_by_int(((size, _)) => size)
   Search {
     words: words.map(word => Query { keys: case_rule.keys(word), case_rule }),
     phrase: Query { keys: case_rule.keys(phrase_of(words)), case_rule },
-    turns: List.filled_by(words.size, at => Size(at)).sorted_by(at => words[at].size),
+    turns: by_size.map(((_, at)) => at),
   }
 }
 
