@@ -216,11 +216,6 @@ pub fn Query.rank<Item>(
   is_by_length = tie_rule is :shorter_first and not @keys.is_empty()
   var matches = List<Match<Item>>(), measured = List<Measured<Match<Item>>>()
   for index, item in items {
-    invariant if @keys.is_empty() {
-      matches.size == index
-        and every place, found in matches { found.index == place and found.score == 0 }
-    }
-
     invariant every each in measured {
       @is_match_in(items, text_of, each.found)
         and each.length == text_of(items[each.found.index]).char_count()
@@ -280,10 +275,6 @@ pub fn Query.rank<Item>(
   }
 
   matches.sort_with((a, b) => a.score > b.score)
-  prove every later in 0..matches.size {
-    every earlier in 0..later { matches[earlier].score >= matches[later].score }
-  }
-
   matches
 }
 

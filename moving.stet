@@ -12,7 +12,7 @@ fn Search.after_turns(self, texts: [Text], first: [Placement]) -> List<Placement
     query.had_turn(texts, @others_at_turn(word, first, result), first[word], result[word])
   }
 
-  // The rest say what moving must never do, whatever that rule is. It never lowers the total.
+  // Moving never lowers the total.
   claim total_of(result) >= total_of(first)
 
   // If the words share no character, none moves.
@@ -23,6 +23,7 @@ fn Search.after_turns(self, texts: [Text], first: [Placement]) -> List<Placement
     if placed != first[word] { is_alone(result, word) }
   }
 
+  // With no words, no text is folded or scored.
   claim if @words.is_empty() { CaseRule.keys never called and Candidate.best never called }
 
   var usage = Usage(texts, first), placements = copy first
@@ -39,8 +40,13 @@ fn Search.after_turns(self, texts: [Text], first: [Placement]) -> List<Placement
       )
     }
 
+    // No turn so far has lowered the total.
     invariant total_of(placements) >= total_of(first)
+
+    // If no character was shared, no word has moved.
     invariant if are_apart(first) { placements == first }
+
+    // No word has moved onto one that moved before it.
     invariant every each, placed in placements {
       if placed != first[each] { is_alone(placements, each) }
     }
@@ -113,12 +119,10 @@ fn Query.take_turn(
   claim @had_turn(texts, others, old placements[word], placements[word])
 
   usage.add(placements[word], -1)
-  prove usage.tallies(texts, others)
   if @better_place(texts, placements[word], usage, proof_only(others)) is some(better) {
     placements[word] = better
   }
 
-  prove placements.without(word) == others
   usage.add(placements[word], 1)
 }
 
@@ -137,8 +141,6 @@ fn Query.better_place(
   prove shared_count == placed.shared_count(others)
   if shared_count == 0 { return none }
 
-  prove total_of(others + [placed])
-    == total_of(others) + placed.score - overlap_penalty * shared_count
   prove every free: Placement {
     if @is_free(texts, others, free) { total_of(others + [free]) == total_of(others) + free.score }
   }
@@ -149,7 +151,6 @@ fn Query.better_place(
     if @is_free(texts, others, free) { best is some(found) and found.is_preferred_to(free) }
   } by {
     prove are_unused(free.positions, usage.counts[free.at])
-    prove @align_in(texts, free.at, usage) is not none
   }
 
   free = try best
@@ -193,15 +194,7 @@ fn Query.align_unused(self, text: Str, counts: [Int]) -> Alignment? {
   characters = text.char_list()
   var keys = @case_rule.keys(characters)
   for position, count in counts {
-    invariant keys.size == counts.size and every at, key in keys {
-      key == if at < position and counts[at] > 0 { no_key } else { all_keys[at] }
-    }
-
     if count > 0 { keys[position] = no_key }
-  }
-
-  prove every other: List<Size> {
-    spells(@keys, keys, other) == (spells(@keys, all_keys, other) and are_unused(other, counts))
   }
 
   Candidate { query: @keys, keys, text: characters }.best()

@@ -130,11 +130,11 @@ pub fn Search.align(self, texts: [Text]) -> SearchAlignment? {
 
   placements = try @placements(texts)
   var apart = combined(placements, texts.size)
+  prove apart.score == total_of(placements)
+  prove if @words.is_empty() { apart.score == 0 and placements.is_empty() }
 
   // Most items lose nothing to overlaps, and then no word would move.
   proof no_penalty_means_apart(placements)
-  prove apart.score == total_of(placements)
-  prove if @words.is_empty() { apart.score == 0 and placements.is_empty() }
   if apart.score < placements.sum(placement => i128(placement.score)) {
     apart = combined(@after_turns(texts, placements), texts.size)
   }
@@ -248,6 +248,7 @@ fn combined(placements: [Placement], text_count: Size) -> SearchAlignment {
 
   var score: i128 = 0, positions = List.filled(text_count, List<Size>())
   for done, placement in placements {
+    // The lists have an entry for each use of a character.
     invariant positions.size == text_count
       and positions.sum(used => used.size) == placements[..done].sum(each => each.positions.size)
 
@@ -262,7 +263,10 @@ fn combined(placements: [Placement], text_count: Size) -> SearchAlignment {
   spec total = score
   spec uses = positions.sum(used => used.size)
   for done, edit used in positions {
+    // Entries are only ever removed.
     invariant positions.size == text_count and positions.sum(each => each.size) <= uses
+
+    // Each one that has gone has cost the penalty.
     invariant score == total - overlap_penalty * (uses - positions.sum(each => each.size))
     invariant every at, each in positions { has_just(each, at, placements) }
     invariant every at in 0..done { rises(positions[at]) }

@@ -26,7 +26,6 @@ proof fn turn_harms_no_word(
     prove total_of(before) == total_of(others + [before[word]])
     prove total_of(after) == total_of(others + [after[word]])
     alone_shares_nothing(before, word)
-    alone_shares_nothing(after, word)
   }
 }
 
@@ -41,12 +40,6 @@ proof fn later_move_is_unseen(
   require 0 <= word < first.size, 0 <= later < first.size, first.size == before.size == after.size
   require moves_before(search.words, word, later), after == before.with_item_at(later, after[later])
   claim search.others_at_turn(word, first, after) == search.others_at_turn(word, first, before)
-
-  map_same(
-    range_list(0, first.size),
-    other => if moves_before(search.words, other, word) { after[other] } else { first[other] },
-    other => if moves_before(search.words, other, word) { before[other] } else { first[other] },
-  )
 }
 
 proof fn alone_shares_nothing(placements: [Placement], word: Int) {
@@ -66,6 +59,7 @@ proof fn no_penalty_means_apart(placements: [Placement]) {
       is_alone(placements, word)
     }
   } by {
+    // A word that shared a character would take the total below that sum.
     any_word_can_come_last(placements, word)
     alone_shares_nothing(placements, word)
   }

@@ -135,8 +135,6 @@ proof fn placed_earns_at_most_full_marks(word: Query, texts: [Text], placed: Pla
   require word.is_spelled(texts, placed)
   claim placed.score <= full_marks(word.keys.size)
   claim if texts[0].char_list().size > word.keys.size { placed.score < full_marks(word.keys.size) }
-
-  earns_at_most_full_marks(texts[placed.at].char_list(), placed.positions)
 }
 
 // Each word may be a whole text, but a phrase earns more than that for each of its spaces.

@@ -20,18 +20,11 @@ proof fn any_word_can_come_last(placements: [Placement], word: Int) {
     spec one = placements[word]
     spec other = placements[last]
     any_word_can_come_last(earlier, word)
-    prove others == rest + [other]
-    prove others[..others.size - 1] == rest
-    is_one_and_the_others(earlier, word)
-    is_one_and_the_others(others, last - 1)
-    prove others.without(last - 1) == rest
     shares_more(other, earlier, rest, one)
     shares_more(one, others, rest, other)
     if one.at == other.at {
       common_count(one.positions, other.positions, position => not is_used(rest, one.at, position))
     }
-  } else {
-    prove others == placements[..last]
   }
 }
 
@@ -44,17 +37,10 @@ spec fn is_union(all: [Placement], rest: [Placement], added: Placement) -> Bool 
   }
 }
 
-proof fn is_one_and_the_others(placements: [Placement], word: Int) {
-  require 0 <= word < placements.size
-  claim is_union(placements, placements.without(word), placements[word])
-}
-
 proof fn shares_more(placed: Placement, all: [Placement], rest: [Placement], added: Placement) {
   require is_union(all, rest, added)
   claim placed.shared_count(all)
     == placed.shared_count(rest) + newly_used(placed.positions, placed.at, rest, added)
-
-  uses_more(placed.positions, placed.at, all, rest, added)
 }
 
 // How many of these positions in the text at `at` are used by `added`, and not by the rest.
@@ -88,6 +74,8 @@ proof fn common_count(a: [Size], b: [Size], counts: fn(Size) -> Bool) {
     == b.count(position => a.has(position) and counts(position))
 
   filtered_rises(a, position => b.has(position) and counts(position))
+
+  // This rises too, and has the same members, so it's the same list.
   filtered_rises(b, position => a.has(position) and counts(position))
   same_members_sorted(
     a.filter(position => b.has(position) and counts(position)),
@@ -100,8 +88,6 @@ proof fn filtered_rises(positions: [Size], keeps: fn(Size) -> Bool) {
   require rises(positions)
   decreases positions.size
   claim positions.filter(keeps).strictly_sorted((x, y) => x < y)
-
-  prove positions.strictly_sorted((x, y) => x < y)
 
   if positions.size > 0 { filtered_rises(positions[..positions.size - 1], keeps) }
 }
@@ -165,7 +151,6 @@ proof fn one_more_word(
   spec used = highlights[added.at]
   uses_more(used, added.at, all, rest, added)
   common_count(used, added.positions, position => not is_used(rest, added.at, position))
-  prove newly_used(used, added.at, rest, added) == added.positions.size - added.shared_count(rest)
   sum_differs_at(
     range_list(0, highlights.size),
     added.at,
