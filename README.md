@@ -279,6 +279,9 @@ For a search:
   matches one of its texts.
 - The score and the highlights follow the four steps under Scores. There's a list of positions for
   each text, and each rises and lies inside its text.
+- Moving words never lowers an item's score, and if its words share no character, none moves. A word
+  that moves still spells what was typed, in order, within one text, on characters that no other
+  word uses.
 - For a list of names, a search for one word gives the same order, scores and highlights as a query
   with the same tie rule.
 - If you type an item's whole main text, under the case rule, that item is listed, and no item with

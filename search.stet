@@ -216,6 +216,9 @@ fn Query.align_in(self, texts: [Text], at: Size, others: read Usage?) -> Alignme
   require at < texts.size
   proved require if others is some(usage) { usage.covers(texts) and not @keys.is_empty() }
 
+  // A word that's placed on its own has a query's best alignment.
+  claim if others is none { result == @align(texts[at]) }
+
   if others is some(usage) { @align_unused(texts[at], usage.counts[at]) } else { @align(texts[at]) }
 }
 
