@@ -79,7 +79,8 @@ fn kind_after(text: [Char], position: Size) -> Kind {
   kind_of(next)
 }
 
-fn last_base(text: [Char]) -> Size? {
+// It's inline since a call here makes a long match take 40% longer.
+inline fn last_base(text: [Char]) -> Size? {
   claim if result is some(last) {
     last < text.size and without_marks(text) == without_marks(text[..last]) + [text[last]]
   } else {
