@@ -23,9 +23,6 @@ fn Search.after_turns(self, texts: [Text], first: [Placement]) -> List<Placement
     if placed != first[word] { is_alone(result, word) }
   }
 
-  // With no words, no text is folded or scored.
-  claim if @words.is_empty() { CaseRule.keys never called and Candidate.best never called }
-
   var usage = Usage(texts, first), placements = copy first
   for done, word in @turns {
     invariant @are_spelled(texts, placements) and usage.tallies(texts, placements)

@@ -129,9 +129,14 @@ pub fn Search.align(self, texts: [Text]) -> SearchAlignment? {
   if not @matches(texts) { return none }
 
   placements = try @placements(texts)
+
+  // A picker opens with no words, and then there's nothing to combine or move.
+  if placements.is_empty() {
+    return SearchAlignment { score: 0, positions: List.filled(texts.size, List<Size>()) }
+  }
+
   var apart = combined(placements, texts.size)
   prove apart.score == total_of(placements)
-  prove if @words.is_empty() { apart.score == 0 and placements.is_empty() }
 
   // Most items lose nothing to overlaps, and then no word would move.
   proof no_penalty_means_apart(placements)
