@@ -322,7 +322,7 @@ For both:
 - Which pieces `spans` returns.
 - How much time and memory a call takes, and so that `rank` rejects an item as cheaply as `matches`
   does. test/large.stet runs inputs that would take far too long if that grew much faster than Cost
-  says.
+  says. slow/speed.sh times plain queries against an earlier commit, and is run by hand.
 - That `stet add` warns of no panic or unproved guard. slow/importer.sh checks that, and is run by
   hand.
 
