@@ -102,6 +102,29 @@ test "the likeliest items come first" {
     == ["Open File", "Profile", "Go to Definition"]
 }
 
+// Each result's index, score and positions.
+fn results(query: Query, names: [Text]) -> List<(Size, Int, List<Size>)> {
+  query.rank(names, name => name).map(found => (found.index, found.score, found.positions))
+}
+
+test "a typed decimal finds that number first" {
+  expect results(Query("0.5"), ["Water 10.5L", "Water 0,5L", "Water 0.5L", "Water 0.75L"])
+    == [(2, 92, [6, 7, 8]), (0, 60, [7, 8, 9]), (3, 55, [6, 7, 9])]
+}
+
+test "Unicode's folding leaves out the Turkish İ, and can't make two letters of ß" {
+  expect results(Query("istanbul", :fold(unicode.fold_char)), ["İstanbul", "Istanbul"])
+    == [(1, 264, [0, 1, 2, 3, 4, 5, 6, 7])]
+  expect results(Query("strasse", :fold(unicode.fold_char)), ["Straße", "STRASSE"])
+    == [(1, 232, [0, 1, 2, 3, 4, 5, 6])]
+}
+
+test "nothing is normalized" {
+  names: List<Text> = ["Cafe\u{301}", "Caf\u{e9}", "Cafe"]
+  expect results(Query("caf\u{e9}"), names) == [(1, 136, [0, 1, 2, 3])]
+  expect results(Query("cafe"), names) == [(2, 136, [0, 1, 2, 3]), (0, 128, [0, 1, 2, 3])]
+}
+
 test "an empty query returns everything as given" (names: List<Text>) {
   expect ranked("", names) == names
   expect ranked("", ["b", "", "a", "b"]) == ["b", "", "a", "b"]

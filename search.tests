@@ -209,6 +209,25 @@ test "the shorter word moves first" {
     == [(1, 192, [range_of(5), [0], []]), (0, 184, [range_of(5), [], [0]])]
 }
 
+test "moving goes by the case rule" {
+  expect results(Search("Shirt S", :exact), [["Shirt", "s"], ["Shirt", "S"]])
+    == [(1, 192, [range_of(5), [0]]), (0, 168, [range_of(5), []])]
+}
+
+test "one turn each can miss the best arrangement" {
+  // A word in each text would score 128.
+  expect aligned("to to t", ["Tofu", "Tom", "Tin"]) == (80, [[0, 1], [0], []])
+}
+
+test "a word that shares nothing doesn't make room" {
+  expect aligned("go go o", ["Go", "Green Onion", "Red Onion"]) == (92, [[0, 1], [6], []])
+}
+
+test "scores below zero are ranked like any others" {
+  expect results(Search("o f"), [["Go", "Self"], ["Profile"], ["Stop", "Half"]])
+    == [(1, -8, [[2, 3]]), (0, -24, [[1], [3]]), (2, -24, [[2], [3]])]
+}
+
 test "a path's parts may be typed in any order" {
   expect results(Search("util json"), [["json/util.py"], ["util/json.py"], ["json/tool.py"]])
     == [(0, 252, [[0, 1, 2, 3, 5, 6, 7, 8]]), (1, 252, [[0, 1, 2, 3, 5, 6, 7, 8]])]
@@ -342,6 +361,12 @@ test "a better score comes first, however long its main text is" {
   ]
   expect shorter_results(Search("util json"), items).map(((index, score, _)) => (index, score))
     == [(2, 252), (1, 248), (0, 248)]
+}
+
+test "shorter first goes by the score after moving" {
+  shirts: List<List<Text>> = [["Shirt Blue", "S"], ["Shirt", "M"], ["Shirt Red", "S"]]
+  expect shorter_results(Search("shirt s"), shirts)
+    == [(2, 184, [range_of(5), [0]]), (0, 184, [range_of(5), [0]]), (1, 168, [range_of(5), []])]
 }
 
 test "a main text's length counts characters, and not bytes or graphemes" {
