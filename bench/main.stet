@@ -1,4 +1,6 @@
 // Times the package on a million names, and on the texts that cost it most.
+//
+// With any argument, it stops after the plain queries, whose lines slow/speed.sh reads.
 
 import abbrev { Query, Search, TieRule }
 import random
@@ -18,6 +20,7 @@ fn random_names(count: Size) -> List<Text> {
 }
 
 fn time(label: Str, query: Query, names: [Text], tie_rule: TieRule = :as_given) {
+  // slow/speed.sh stops inlining here, in one of its builds. It finds the place by this comment.
   start = Clock.monotonic()
   matches = query.rank(names, name => name, tie_rule)
   Console.print("{label}: {matches.size} of {names.size} in {Clock.monotonic() - start}")
@@ -32,6 +35,10 @@ fn time_search(label: Str, search: Search, names: [Text], tie_rule: TieRule = :a
 fn main() {
   names = random_names(1_000_000)
   for typed in ["", "e", "of", "orf", "milkchoc", "zzz"] { time("'{typed}'", Query(typed), names) }
+
+  // The rest is still built, which matters since it affects what's inlined.
+  if not Env.args().is_empty() { return }
+
   time("'orf', folded", Query("orf", :fold(unicode.fold_char)), names)
   time("'e', shorter first", Query("e"), names, :shorter_first)
 

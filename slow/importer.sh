@@ -14,7 +14,16 @@ case $report in
   *panic* | *unproved*) echo "$report"; exit 1 ;;
 esac
 
-cat >src/main.stet <<'STET'
+# Reads a program from standard input. Its claims have to be proved, and it has to print $1.
+expect_proved_to_print() {
+  cat >src/main.stet
+  stet prove --thorough
+  printed=$(stet run)
+  test "$printed" = "$1" || { echo "expected $1, but the program printed $printed"; exit 1; }
+}
+
+# A caller can prove a rule of its own, for its own type of item.
+expect_proved_to_print "[136]" <<'STET'
 import local/abbrev { Query }
 
 data Product { name: Text, price: F64, stock: Map<Text, Int> }
@@ -35,15 +44,16 @@ fn main() {
 }
 STET
 
-stet prove --thorough
-test "$(stet run)" = "[136]"
+# The rest use this in place of the default rule. A program may need a fold function to prove that
+# it never panics, as README.md says.
+cat >src/folding.stet <<'STET'
+pub fn lower(character: Char) -> Char { character.lower_ascii() }
+STET
 
-# A function that's handed its Query only proves this if the program has a fold function, as
-# README.md says. The positions of a match are proved to suit `spans`.
-cat >src/main.stet <<'STET'
+# A function that's handed its Query can't panic, and the positions of a match suit `spans`.
+expect_proved_to_print "[4]" <<'STET'
 import local/abbrev { Query }
-
-fn lower(character: Char) -> Char { character.lower_ascii() }
+import ./folding { lower }
 
 fn span_counts(query: Query, names: [Text]) -> List<Int> {
   claim never panics
@@ -60,14 +70,10 @@ fn span_counts(query: Query, names: [Text]) -> List<Int> {
 fn main() { Console.print("{span_counts(Query("of", :fold(lower)), ["Open File"])}") }
 STET
 
-stet prove --thorough
-test "$(stet run)" = "[4]"
-
 # A search can't panic either, and its positions suit `spans`.
-cat >src/main.stet <<'STET'
+expect_proved_to_print "[2, 1]" <<'STET'
 import local/abbrev { Search }
-
-fn lower(character: Char) -> Char { character.lower_ascii() }
+import ./folding { lower }
 
 fn span_counts(typed: Str, items: [List<Text>]) -> List<Int> {
   claim never panics
@@ -86,14 +92,10 @@ fn span_counts(typed: Str, items: [List<Text>]) -> List<Int> {
 fn main() { Console.print("{span_counts("acme milk", [["Whole Milk", "Acme"]])}") }
 STET
 
-stet prove --thorough
-test "$(stet run)" = "[2, 1]"
-
 # Nor can either ranking panic with shorter first.
-cat >src/main.stet <<'STET'
+expect_proved_to_print "([1, 0], [1, 0])" <<'STET'
 import local/abbrev { Query, Search }
-
-fn lower(character: Char) -> Char { character.lower_ascii() }
+import ./folding { lower }
 
 fn indexes(typed: Str, names: [Text]) -> (List<Size>, List<Size>) {
   claim never panics
@@ -105,6 +107,3 @@ fn indexes(typed: Str, names: [Text]) -> (List<Size>, List<Size>) {
 
 fn main() { Console.print("{indexes("appl", ["Apple Pie", "Apple"])}") }
 STET
-
-stet prove --thorough
-test "$(stet run)" = "([1, 0], [1, 0])"
