@@ -8,7 +8,7 @@ must not panic
 
 import ./scoring { MatchKey, earned, end_of, fits, is_no_later, score_of, spells, word_bonus_at }
 import ./scoring { gap_penalty, run_bonus, skip_penalty, whole_text_bonus, word_bonus }
-import ./words
+import ./word_starts
 
 part proofs/alignment, proofs/earliest
 
@@ -148,7 +148,7 @@ fn Candidate.bonus_after_gap(self, position: Size) -> Int {
   require position < @text.size
   claim result == word_bonus_at(@text, position)
 
-  if words.starts_word(@text, position) { word_bonus } else { 0 }
+  if word_starts.starts_word(@text, position) { word_bonus } else { 0 }
 }
 
 // Follows the table's choices from its first cell.

@@ -1,5 +1,5 @@
 // Says where words start, as README.md does. It's only for claims, and shares no code with
-// words.stet, so that a slip there can't change what's claimed.
+// word_starts.stet, so that a slip there can't change what's claimed.
 
 import unicode
 

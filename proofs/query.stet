@@ -1,11 +1,6 @@
-// Rules that take more than one call to state.
+// Rules about queries that take more than one call to state.
 
 part of abbrev
-
-// The other claims compare keys. This says that doing so follows the case rule.
-pub proof fn keys_follow_the_case_rule(case_rule: CaseRule, a: Char, b: Char) {
-  claim (case_rule.key(a) == case_rule.key(b)) == case_rule.equates(a, b)
-}
 
 // Typing an item's whole text has to put it before any item whose text is longer. Otherwise there
 // might be nothing that one could type to bring it to the top. This checks the weights against that
@@ -60,10 +55,4 @@ proof fn earns_at_most_full_marks(text: [Char], positions: [Size]) {
   if positions.size > 0 {
     earns_at_most_full_marks(text, positions[..positions.size - 1])
   }
-}
-
-proof fn counts_add_up(text: [u8], start: Int, end: Int) {
-  require 0 <= start <= end <= text.size
-  claim text[..start].char_count() + text[start..end].char_count() == text[..end].char_count()
-  claim text[..end].char_count() <= text.char_count()
 }

@@ -1,0 +1,239 @@
+// Finds items by one abbreviation, whose characters have to be in each item's one text, in order.
+
+part of abbrev
+
+// What someone has typed, ready to be tried on any number of texts.
+pub type Query { keys: List<MatchKey>, case_rule: CaseRule }
+  claim not @keys.has(no_key)
+
+pub fn Query.new(typed: Str, take case_rule: CaseRule = :ignore_ascii) -> Query {
+  claim result.keys == case_rule.keys(typed.char_list()) and identical(result.case_rule, case_rule)
+
+  Query { keys: case_rule.keys(typed.char_list()), case_rule }
+}
+
+// Whether the text has the query's characters in order. It reads the text once, and doesn't
+// allocate.
+pub fn Query.matches(self, text: Str) -> Bool {
+  spec keys = @case_rule.keys(text.char_list())
+  claim result == fits(@keys, keys, 0, 0)
+
+  // It folds no more characters than the text has, and none for an empty query.
+  claim CaseRule.key.calls.size <= if @keys.is_empty() { 0 } else { keys.size }
+
+  if @keys.is_empty() { return true }
+
+  // The default rule gets its own copy of the scan, which needn't ask at each character which rule
+  // it has. slow/speed.sh checks what that saves.
+  if @case_rule is :ignore_ascii { @scan(text, :ignore_ascii) } else { @scan(text, @case_rule) }
+}
+
+inline fn Query.scan(self, text: Str, case_rule: CaseRule) -> Bool {
+  require not @keys.is_empty()
+  spec keys = case_rule.keys(text.char_list())
+  claim result == fits(@keys, keys, 0, 0)
+  claim CaseRule.key.calls.size <= keys.size
+
+  var found = 0
+  spec var at = 0
+  for character in text.chars {
+    invariant 0 <= found < @keys.size
+      and 0 <= at <= keys.size
+      and _rest.chars.remaining() == text.char_list()[at..]
+    invariant fits(@keys, keys, found, at) == fits(@keys, keys, 0, 0)
+
+    proof alignment.next_letter_fits(@keys, keys, found, at)
+    spec at += 1
+    if case_rule.key(character) == @keys[found] {
+      found += 1
+      if found == @keys.size { return true }
+    }
+  }
+
+  false
+}
+
+// A score, where higher is better, and the positions of the characters to highlight.
+pub type Alignment = alignment.Alignment
+
+// Returns the highest-scoring way to spell the query with the text's characters, or none if the
+// text doesn't match. A match takes time and memory in proportion to its length times the query's.
+// It's inline so that `rank` rejects a text just as fast in a program that also has searches.
+pub inline fn Query.align(self, text: Str) -> Alignment? {
+  spec keys = @case_rule.keys(text.char_list())
+
+  claim (result is not none) == @matches(text)
+  claim if result is some(best) {
+    spells(@keys, keys, best.positions) and best.score == score_of(text.char_list(), best.positions)
+  }
+
+  // The positions are inside the text, as `spans` requires.
+  claim if result is some(best) {
+    every position in best.positions { position < text.char_count() }
+  }
+
+  claim every other: List<Size> {
+    if spells(@keys, keys, other) {
+      result is some(best) and score_of(text.char_list(), other) <= best.score
+    }
+  }
+
+  // Of the alignments that score best, it's the earliest.
+  claim every other: List<Size> {
+    if spells(@keys, keys, other)
+        and result is some(best)
+        and score_of(text.char_list(), other) == best.score {
+      is_no_later(best.positions, other)
+    }
+  }
+
+  // Beyond the scan in `matches`, a text is only folded and scored if there's something to
+  // highlight.
+  claim if result is none or @keys.is_empty() {
+    CaseRule.keys never called and Candidate.best never called
+  }
+
+  prove every other: List<Size> {
+    if spells(@keys, keys, other) { fits(@keys, keys, 0, 0) }
+  } by {
+    alignment.rest_fits(@keys, keys, other, 0)
+  }
+
+  if not @matches(text) { return none }
+  if @keys.is_empty() { return Alignment { score: 0, positions: [] } }
+  characters = text.char_list()
+  Candidate { query: @keys, keys: @case_rule.keys(characters), text: characters }.best()
+}
+
+// An item that matched. It's borrowed from the caller's list, where it's at `index`. The positions
+// count the characters of its text from 0, and not the bytes.
+pub data Match<Item> { item: read Item, index: Size, score: Int, positions: List<Size> }
+
+// Returns the items that match, best first, and those that tie go by the tie rule. An empty query
+// returns them all as given, whatever that rule. `text_of` is called once for each item, and
+// mustn't fail.
+pub fn Query.rank<Item>(
+  self,
+  items: [Item],
+  text_of: fn(Item) -> Text,
+  tie_rule: TieRule = :as_given,
+) -> List<Match<Item>> {
+  from items
+
+  // Each result is one of the items, with its best alignment.
+  claim every found in result { @is_match_in(items, text_of, found) }
+
+  claim every found in result {
+    every position in found.positions { position < text_of(found.item).char_count() }
+  }
+
+  // No item that matches is left out.
+  claim every index, item in items {
+    if @matches(text_of(item)) {
+      any found in result { found.index == index }
+    }
+  }
+
+  // Better scores come first, whatever the tie rule.
+  claim every later in 0..result.size {
+    every earlier in 0..later { result[earlier].score >= result[later].score }
+  }
+
+  // A tie goes to the shorter text if that was asked for, and otherwise to the earlier item. So no
+  // item is listed twice.
+  claim every later in 0..result.size {
+    every earlier in 0..later {
+      if result[earlier].score == result[later].score {
+        length = text_of(items[result[earlier].index]).char_count()
+        later_length = text_of(items[result[later].index]).char_count()
+        if tie_rule is :shorter_first and not @keys.is_empty() and length != later_length {
+          length < later_length
+        } else {
+          result[earlier].index < result[later].index
+        }
+      }
+    }
+  }
+
+  claim if @keys.is_empty() {
+    result.size == items.size and every place, found in result { found.index == place }
+  }
+
+  // If lengths count, the matches wait in `measured`, so that no text is asked for again.
+  is_by_length = tie_rule is :shorter_first and not @keys.is_empty()
+  var matches = List<Match<Item>>(), measured = List<Measured<Match<Item>>>()
+  for index, item in items {
+    invariant every each in measured {
+      @is_match_in(items, text_of, each.found)
+        and each.length == text_of(items[each.found.index]).char_count()
+    }
+
+    // Both lists are in the order given.
+    invariant every later, each in measured {
+      each.found.index < index
+        and every earlier in 0..later { measured[earlier].found.index < each.found.index }
+    }
+
+    invariant every later, found in matches {
+      found.index < index and every earlier in 0..later { matches[earlier].index < found.index }
+    }
+
+    // No match so far has been left out.
+    invariant every done in 0..index {
+      if @matches(text_of(items[done])) {
+        if is_by_length {
+          any each in measured { each.found.index == done }
+        } else {
+          any found in matches { found.index == done }
+        }
+      }
+    }
+
+    text = text_of(item)
+    Alignment { score, positions } = @align(text) else continue
+    found = Match { item, index, score, positions }
+    if is_by_length {
+      measured.push(Measured { found, length: text.char_count() })
+    } else {
+      matches.push(found)
+    }
+  }
+
+  // An empty query's matches all tie, so they're in order already.
+  if @keys.is_empty() { return matches }
+
+  // Sorts are stable, so the one by score leaves its ties in this order.
+  if is_by_length {
+    measured.sort_by_int(each => each.length)
+    matches = without_lengths(measured)
+  }
+
+  // The matches are now in the order that they'd have if they all tied.
+  prove every later in 0..matches.size {
+    every earlier in 0..later {
+      wins_tie(
+        matches[earlier].index,
+        text_of(items[matches[earlier].index]).char_count(),
+        matches[later].index,
+        text_of(items[matches[later].index]).char_count(),
+        is_by_length,
+      )
+    }
+  }
+
+  matches.sort_with((a, b) => a.score > b.score)
+  matches
+}
+
+spec fn Query.is_match_in<Item>(
+  self,
+  items: [Item],
+  text_of: fn(Item) -> Text,
+  found: Match<Item>,
+) -> Bool {
+  found.index < items.size
+    and identical(found.item, items[found.index])
+    and @align(text_of(items[found.index])) is some(best)
+    and best.score == found.score
+    and best.positions == found.positions
+}
