@@ -175,6 +175,15 @@ pub fn one_word_ranks_as_a_query(
     abbrev.one_word_is_a_query(by_search, by_query, word.char_list(), case_rule, name)
   }
 
+  // Both list the same items.
+  prove every found in searched {
+    any other in queried { other.index == found.index and other.score == found.score }
+  }
+
+  prove every found in queried {
+    any other in searched { other.index == found.index and other.score == found.score }
+  }
+
   spec lengths = names.map(name => if tie_rule is :shorter_first { name.char_count() } else { 0 })
   spec a = searched.map(found => (found.index, found.score, lengths[found.index]))
   spec b = queried.map(found => (found.index, i128(found.score), lengths[found.index]))

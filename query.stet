@@ -67,6 +67,8 @@ pub inline fn Query.align(self, text: Str) -> Alignment? {
     spells(@keys, keys, best.positions) and best.score == score_of(text.char_list(), best.positions)
   }
 
+  claim if @keys.is_empty() { result is some(best) and best.score == 0 }
+
   // The positions are inside the text, as `spans` requires.
   claim if result is some(best) {
     every position in best.positions { position < text.char_count() }
@@ -109,6 +111,19 @@ pub inline fn Query.align(self, text: Str) -> Alignment? {
 // count the characters of its text from 0, and not the bytes.
 pub data Match<Item> { item: read Item, index: Size, score: Int, positions: List<Size> }
 
+Match<Item> is Ranked {
+  Listed = Item
+  fn points(self) -> i128 { @score }
+  spec fn item_index(self) -> Int { @index }
+  spec fn is_in(self, items: [Item]) -> Bool {
+    @index < items.size and identical(@item, items[@index])
+  }
+}
+
+spec fn Match.standing(self, text: Str) -> Standing {
+  Standing { score: @score, length: text.char_count(), index: @index }
+}
+
 // Returns the items that match, best first, and those that tie go by the tie rule. An empty query
 // returns them all as given, whatever that rule. `text_of` is called once for each item, and
 // mustn't fail.
@@ -121,6 +136,7 @@ pub fn Query.rank<Item>(
   from items
 
   // Each result is one of the items, with its best alignment.
+  claim every found in result { found.is_in(items) }
   claim every found in result { @is_match_in(items, text_of, found) }
 
   claim every found in result {
@@ -134,95 +150,25 @@ pub fn Query.rank<Item>(
     }
   }
 
-  // Better scores come first, whatever the tie rule.
-  claim every later in 0..result.size {
-    every earlier in 0..later { result[earlier].score >= result[later].score }
-  }
-
-  // A tie goes to the shorter text if that was asked for, and otherwise to the earlier item. So no
-  // item is listed twice.
   claim every later in 0..result.size {
     every earlier in 0..later {
-      if result[earlier].score == result[later].score {
-        length = text_of(items[result[earlier].index]).char_count()
-        later_length = text_of(items[result[later].index]).char_count()
-        if tie_rule is :shorter_first and not @keys.is_empty() and length != later_length {
-          length < later_length
-        } else {
-          result[earlier].index < result[later].index
-        }
-      }
+      one = result[earlier].standing(text_of(items[result[earlier].index]))
+      other = result[later].standing(text_of(items[result[later].index]))
+      one.goes_before(other, tie_rule, not @keys.is_empty())
     }
   }
 
   claim if @keys.is_empty() {
-    result.size == items.size and every place, found in result { found.index == place }
+    result.size == items.size
+      and every place, found in result { found.index == place and found.score == 0 }
   }
 
-  // If lengths count, the matches wait in `measured`, so that no text is asked for again.
-  is_by_length = tie_rule is :shorter_first and not @keys.is_empty()
-  var matches = List<Match<Item>>(), measured = List<Measured<Match<Item>>>()
-  for index, item in items {
-    invariant every each in measured {
-      @is_match_in(items, text_of, each.found)
-        and each.length == text_of(items[each.found.index]).char_count()
-    }
-
-    // Both lists are in the order given.
-    invariant every later, each in measured {
-      each.found.index < index
-        and every earlier in 0..later { measured[earlier].found.index < each.found.index }
-    }
-
-    invariant every later, found in matches {
-      found.index < index and every earlier in 0..later { matches[earlier].index < found.index }
-    }
-
-    // No match so far has been left out.
-    invariant every done in 0..index {
-      if @matches(text_of(items[done])) {
-        if is_by_length {
-          any each in measured { each.found.index == done }
-        } else {
-          any found in matches { found.index == done }
-        }
-      }
-    }
-
+  in_ranked_order(items, tie_rule, not @keys.is_empty(), (index, item, counts_length) => {
     text = text_of(item)
-    Alignment { score, positions } = @align(text) else continue
-    found = Match { item, index, score, positions }
-    if is_by_length {
-      measured.push(Measured { found, length: text.char_count() })
-    } else {
-      matches.push(found)
-    }
-  }
-
-  // An empty query's matches all tie, so they're in order already.
-  if @keys.is_empty() { return matches }
-
-  // Sorts are stable, so the one by score leaves its ties in this order.
-  if is_by_length {
-    measured.sort_by_int(each => each.length)
-    matches = without_lengths(measured)
-  }
-
-  // The matches are now in the order that they'd have if they all tied.
-  prove every later in 0..matches.size {
-    every earlier in 0..later {
-      wins_tie(
-        matches[earlier].index,
-        text_of(items[matches[earlier].index]).char_count(),
-        matches[later].index,
-        text_of(items[matches[later].index]).char_count(),
-        is_by_length,
-      )
-    }
-  }
-
-  matches.sort_with((a, b) => a.score > b.score)
-  matches
+    Alignment { score, positions } = try @align(text)
+    length = if counts_length { text.char_count() } else { 0 }
+    Measured { found: Match { item, index, score, positions }, length }
+  })
 }
 
 spec fn Query.is_match_in<Item>(
@@ -231,8 +177,7 @@ spec fn Query.is_match_in<Item>(
   text_of: fn(Item) -> Text,
   found: Match<Item>,
 ) -> Bool {
-  found.index < items.size
-    and identical(found.item, items[found.index])
+  found.is_in(items)
     and @align(text_of(items[found.index])) is some(best)
     and best.score == found.score
     and best.positions == found.positions

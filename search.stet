@@ -335,6 +335,19 @@ pub data SearchMatch<Item> {
   positions: List<List<Size>>,
 }
 
+SearchMatch<Item> is Ranked {
+  Listed = Item
+  fn points(self) -> i128 { @score }
+  spec fn item_index(self) -> Int { @index }
+  spec fn is_in(self, items: [Item]) -> Bool {
+    @index < items.size and identical(@item, items[@index])
+  }
+}
+
+spec fn SearchMatch.standing(self, texts: [Text]) -> Standing {
+  Standing { score: @score, length: main_size(texts), index: @index }
+}
+
 // Returns the items that match, best first, and those that tie go by the tie rule, which only looks
 // at their main texts. A search with no words returns them all as given, whatever that rule.
 // `texts_of` is called once for each item, gives its main text first, and mustn't fail.
@@ -347,6 +360,7 @@ pub fn Search.rank<Item>(
   from items
 
   // Each result is one of the items, with its score and highlights.
+  claim every found in result { found.is_in(items) }
   claim every found in result { @is_match_in(items, texts_of, found) }
 
   // No item that matches is left out.
@@ -356,96 +370,31 @@ pub fn Search.rank<Item>(
     }
   }
 
-  // Better scores come first, whatever the tie rule.
-  claim every later in 0..result.size {
-    every earlier in 0..later { result[earlier].score >= result[later].score }
-  }
-
-  // A tie goes to the shorter main text if that was asked for, and otherwise to the earlier item.
-  // So no item is listed twice.
   claim every later in 0..result.size {
     every earlier in 0..later {
-      if result[earlier].score == result[later].score {
-        length = main_size(texts_of(items[result[earlier].index]))
-        later_length = main_size(texts_of(items[result[later].index]))
-        if tie_rule is :shorter_first and not @words.is_empty() and length != later_length {
-          length < later_length
-        } else {
-          result[earlier].index < result[later].index
-        }
-      }
+      one = result[earlier].standing(texts_of(items[result[earlier].index]))
+      other = result[later].standing(texts_of(items[result[later].index]))
+      one.goes_before(other, tie_rule, not @words.is_empty())
     }
   }
 
   claim if @words.is_empty() {
-    result.size == items.size and every place, found in result { found.index == place }
+    result.size == items.size
+      and every place, found in result { found.index == place and found.score == 0 }
   }
 
-  // Ties are broken as in `Query.rank`. An item that has matched a word always has a main text.
-  is_by_length = tie_rule is :shorter_first and not @words.is_empty()
-  var matches = List<SearchMatch<Item>>(), measured = List<Measured<SearchMatch<Item>>>()
-  for index, item in items {
-    invariant if @words.is_empty() {
-      matches.size == index
-        and every place, found in matches { found.index == place and found.score == 0 }
-    }
-
-    invariant every each in measured {
-      @is_match_in(items, texts_of, each.found)
-        and each.length == main_size(texts_of(items[each.found.index]))
-    }
-
-    // Both lists are in the order given.
-    invariant every later, each in measured {
-      each.found.index < index
-        and every earlier in 0..later { measured[earlier].found.index < each.found.index }
-    }
-
-    invariant every later, found in matches {
-      found.index < index and every earlier in 0..later { matches[earlier].index < found.index }
-    }
-
-    // No match so far has been left out.
-    invariant every done in 0..index {
-      if @matches(texts_of(items[done])) {
-        if is_by_length {
-          any each in measured { each.found.index == done }
-        } else {
-          any found in matches { found.index == done }
-        }
-      }
-    }
-
+  in_ranked_order(items, tie_rule, not @words.is_empty(), (index, item, counts_length) => {
     texts = texts_of(item)
-    SearchAlignment { score, positions } = @align(texts) else continue
-    found = SearchMatch { item, index, score, positions }
-    if is_by_length and texts.first() is some(main) {
-      measured.push(Measured { found, length: main.char_count() })
-    } else {
-      matches.push(found)
-    }
-  }
+    SearchAlignment { score, positions } = try @align(texts)
+    length = if counts_length { main_length(texts) } else { 0 }
+    Measured { found: SearchMatch { item, index, score, positions }, length }
+  })
+}
 
-  if is_by_length {
-    measured.sort_by_int(each => each.length)
-    matches = without_lengths(measured)
-  }
+fn main_length(texts: [Text]) -> Size {
+  claim result == main_size(texts)
 
-  // The matches are now in the order that they'd have if they all tied.
-  prove every later in 0..matches.size {
-    every earlier in 0..later {
-      wins_tie(
-        matches[earlier].index,
-        main_size(texts_of(items[matches[earlier].index])),
-        matches[later].index,
-        main_size(texts_of(items[matches[later].index])),
-        is_by_length,
-      )
-    }
-  }
-
-  matches.sort_with((a, b) => a.score > b.score)
-  matches
+  texts.first()?.char_count() else 0
 }
 
 internal spec fn main_size(texts: [Text]) -> Int {
@@ -458,8 +407,7 @@ spec fn Search.is_match_in<Item>(
   texts_of: fn(Item) -> List<Text>,
   found: SearchMatch<Item>,
 ) -> Bool {
-  found.index < items.size
-    and identical(found.item, items[found.index])
+  found.is_in(items)
     and @align(texts_of(items[found.index])) is some(best)
     and best.score == found.score
     and best.positions == found.positions
