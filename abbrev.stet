@@ -14,8 +14,9 @@ must terminate
 
 import unicode
 import ./alignment { Candidate }
-import ./scoring { MatchKey, fits, is_no_later, no_key, score_of, spells }
+import ./scoring { MatchKey, fits, is_no_later, no_key, rises, score_of, spells }
 import ./scoring { other_text_penalty, overlap_penalty }
 
-part case_rule, query, search, moving, ranking, spans
+part case_rule, query, ranking, spans
+part search, placement, placing, combining, moving, usage
 part proofs/query, proofs/search, proofs/moving, proofs/totals

@@ -86,18 +86,6 @@ spec fn Search.others_at_turn(
     .without(word)
 }
 
-spec fn are_apart(placements: [Placement]) -> Bool {
-  every word in 0..placements.size { is_alone(placements, word) }
-}
-
-// Whether no other word uses any of this one's characters.
-spec fn is_alone(placements: [Placement], word: Int) -> Bool {
-  every other, placed in placements {
-    other == word
-      or every position in placed.positions { not placements[word].uses(placed.at, position) }
-  }
-}
-
 // Gives this word its turn. Its placement is the one at `word`.
 fn Query.take_turn(
   self,
@@ -152,149 +140,6 @@ fn Query.better_place(
 
   free = try best
   if free.score > i128(placed.score) - overlap_penalty * shared_count { free } else { none }
-}
-
-// As `align`, but with just the characters whose count is 0. The others still make gaps and decide
-// where words start.
-fn Query.align_unused(self, text: Str, counts: [Int]) -> Alignment? {
-  proved require not @keys.is_empty() and counts.size == text.char_list().size
-
-  spec all_keys = @case_rule.keys(text.char_list())
-  claim if result is some(best) {
-    spells(@keys, all_keys, best.positions)
-      and are_unused(best.positions, counts)
-      and best.score == score_of(text.char_list(), best.positions)
-  }
-
-  // This leaves room to take a penalty off a score.
-  claim if result is some(best) {
-    best.score >= -(scoring.gap_penalty + scoring.skip_penalty) * counts.size
-  }
-
-  claim every other: List<Size> {
-    if spells(@keys, all_keys, other) and are_unused(other, counts) {
-      result is some(best)
-        and score_of(text.char_list(), other) <= best.score
-        and if score_of(text.char_list(), other) == best.score {
-          is_no_later(best.positions, other)
-        }
-    }
-  }
-
-  prove every other: List<Size> {
-    if spells(@keys, all_keys, other) { fits(@keys, all_keys, 0, 0) }
-  } by {
-    alignment.rest_fits(@keys, all_keys, other, 0)
-  }
-
-  if not @matches(text) { return none }
-  characters = text.char_list()
-  var keys = @case_rule.keys(characters)
-  for position, count in counts {
-    if count > 0 { keys[position] = no_key }
-  }
-
-  Candidate { query: @keys, keys, text: characters }.best()
-}
-
-spec fn are_unused(positions: [Size], counts: [Int]) -> Bool {
-  every position in positions { position < counts.size and counts[position] <= 0 }
-}
-
-// How many words use each character of each text. With this, a turn needn't look at the other
-// words, so it takes no longer however many there are.
-type Usage { counts: List<List<Int>> }
-
-fn Usage.new(texts: [Text], placements: [Placement]) -> Usage {
-  proved require every placement in placements { placement.is_inside(texts) }
-  claim result.tallies(texts, placements)
-
-  var usage = Usage { counts: texts.map(text => List.filled(text.char_count(), 0)) }
-  for done, placement in placements {
-    invariant usage.tallies(texts, placements[..done])
-
-    usage.add(placement, 1)
-  }
-
-  usage
-}
-
-type CountChange = Int where -1 <= it <= 1
-
-fn Usage.add(edit self, placement: Placement, change: CountChange) {
-  proved require placement.at < @counts.size and rises(placement.positions)
-  proved require every position in placement.positions {
-    position < @counts[placement.at].size and 0 <= @counts[placement.at][position] <= 1 << 56
-  }
-
-  claim @counts.size == old @counts.size and every at, counts in @counts {
-    counts.size == old @counts[at].size and every position, count in counts {
-      count == old @counts[at][position] + if placement.uses(at, position) { change } else { 0 }
-    }
-  }
-
-  for done, position in placement.positions {
-    invariant @counts.size == old @counts.size and every at, counts in @counts {
-      counts.size == old @counts[at].size and every each, count in counts {
-        count
-          == old @counts[at][each]
-            + if at == placement.at and placement.positions[..done].has(each) { change } else { 0 }
-      }
-    }
-
-    @counts[placement.at][position] += change
-  }
-}
-
-spec fn Usage.covers(self, texts: [Text]) -> Bool {
-  @counts.size == texts.size
-    and every at, text in texts { @counts[at].size == text.char_list().size }
-}
-
-spec fn Usage.tallies(self, texts: [Text], placements: [Placement]) -> Bool {
-  @covers(texts) and every at, counts in @counts {
-    every position, count in counts {
-      count == placements.count(placement => placement.uses(at, position))
-    }
-  }
-}
-
-spec fn Placement.is_inside(self, texts: [Text]) -> Bool {
-  @at < texts.size
-    and rises(@positions)
-    and every position in @positions { position < texts[@at].char_list().size }
-}
-
-// Whether the placement spells this word, in order, within one text, and has the score for that.
-spec fn Query.is_spelled(self, texts: [Text], placed: Placement) -> Bool {
-  opaque
-
-  claim if result {
-    placed.is_inside(texts) and placed.positions.size == @keys.size
-  }
-
-  placed.at < texts.size
-    and spells(@keys, @case_rule.keys(texts[placed.at].char_list()), placed.positions)
-    and placed.is_inside(texts)
-    and placed.score
-      == score_of(texts[placed.at].char_list(), placed.positions) - penalty_in(placed.at)
-}
-
-spec fn Search.are_spelled(self, texts: [Text], placements: [Placement]) -> Bool {
-  placements.size == @words.size
-    and every at, word in @words { word.is_spelled(texts, placements[at]) }
-}
-
-// Whether the word could go here without using any character that the others do.
-spec fn Query.is_free(self, texts: [Text], others: [Placement], placed: Placement) -> Bool {
-  @is_spelled(texts, placed)
-    and every position in placed.positions { not is_used(others, placed.at, position) }
-}
-
-// Whether it scores more than the other, or ties and is in an earlier text or no later in the same.
-spec fn Placement.is_preferred_to(self, other: Placement) -> Bool {
-  if @score != other.score { return @score > other.score }
-  if @at != other.at { @at < other.at } else { is_no_later(@positions, other.positions) }
 }
 
 // Whether a turn takes this word from `before` to `after`, while the other words are at `others`.

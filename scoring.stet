@@ -43,6 +43,10 @@ pub spec fn fits(query: [MatchKey], keys: [MatchKey], letter: Int, at: Int) -> B
     or (keys[at] == query[letter] and fits(query, keys, letter + 1, at + 1))
 }
 
+pub spec fn rises(positions: [Size]) -> Bool {
+  every at in 1..positions.size { positions[at - 1] < positions[at] }
+}
+
 // Whether the positions rise, and pick out the query from the keys.
 pub spec fn spells(query: [MatchKey], keys: [MatchKey], positions: [Size]) -> Bool {
   positions.size == query.size and every letter, position in positions {

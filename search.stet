@@ -1,4 +1,6 @@
 // Finds items by several words, in any order, across each item's texts. Each word is a Query.
+// `Search.align` takes the four steps in README.md, through placing.stet, combining.stet and
+// moving.stet.
 
 part of abbrev
 
@@ -149,181 +151,6 @@ pub fn Search.align(self, texts: [Text]) -> SearchAlignment? {
   }
 
   apart
-}
-
-fn Search.placements(self, texts: [Text]) -> List<Placement>? {
-  claim (result is not none) == @matches(texts)
-  claim if result is some(all) {
-    all.size == @words.size and every at, word in @words { word.place(texts) == all[at] }
-  }
-
-  claim if result is some(all) { @are_spelled(texts, all) }
-
-  var placements = List<Placement>()
-  for word in @words { placements.push(try word.place(texts)) }
-  placements
-}
-
-// Where a word goes: `at` is the index of its text, and the score allows for which text that is.
-data Placement { at: Size, score: Int, positions: List<Size> }
-
-// Picks the text where this word scores most, or the earliest of those that tie. If it's given what
-// the other words use, it keeps off those characters.
-fn Query.place(self, texts: [Text], others: read Usage? = none) -> Placement? {
-  proved require if others is some(usage) { usage.covers(texts) and not @keys.is_empty() }
-  claim if others is none {
-    (result is not none) == any text in texts { @matches(text) }
-  }
-
-  claim if result is some(placed) {
-    placed.at < texts.size
-      and @align_in(texts, placed.at, others) is some(best)
-      and placed.score == best.score - penalty_in(placed.at)
-      and placed.positions == best.positions
-  }
-
-  claim every at in 0..texts.size {
-    @align_in(texts, at, others) returns _
-      and if @align_in(texts, at, others) is some(other) {
-        result is some(placed) and placed.beats(other, at)
-      }
-  }
-
-  claim if result is some(placed) { @is_spelled(texts, placed) }
-
-  var best: Placement? = none
-  for at in 0..texts.size {
-    invariant if best is some(placed) { placed.at < at }
-
-    // The best so far beats each text that has been tried.
-    invariant every earlier in 0..at {
-      @align_in(texts, earlier, others) returns _
-        and if @align_in(texts, earlier, others) is some(other) {
-          best is some(placed) and placed.beats(other, earlier)
-        }
-    }
-
-    Alignment { score, positions } = @align_in(texts, at, others) else continue
-    placed = Placement {
-      at,
-      score: score - if at == 0 { 0 } else { other_text_penalty },
-      positions,
-    }
-
-    if best is some(leader) and leader.score >= placed.score { continue }
-    best = placed
-  }
-
-  best
-}
-
-fn Query.align_in(self, texts: [Text], at: Size, others: read Usage?) -> Alignment? {
-  require at < texts.size
-  proved require if others is some(usage) { usage.covers(texts) and not @keys.is_empty() }
-
-  // A word that's placed on its own has a query's best alignment.
-  claim if others is none { result == @align(texts[at]) }
-
-  if others is some(usage) { @align_unused(texts[at], usage.counts[at]) } else { @align(texts[at]) }
-}
-
-spec fn penalty_in(at: Int) -> Int {
-  if at == 0 { 0 } else { other_text_penalty }
-}
-
-// Whether it scores more than this alignment in the text at `at`, or ties and is no later.
-spec fn Placement.beats(self, other: Alignment, at: Int) -> Bool {
-  score = other.score - penalty_in(at)
-  @score > score or (@score == score and @at <= at)
-}
-
-// Adds up the words' scores, and merges their highlights.
-fn combined(placements: [Placement], text_count: Size) -> SearchAlignment {
-  proved require every placement in placements { placement.at < text_count }
-  claim result.positions.size == text_count and result.combines(placements)
-  claim if every placement in placements { rises(placement.positions) } {
-    result.score == total_of(placements)
-  } by {
-    combining_gives_the_total(result, placements)
-  }
-
-  claim if placements.size == 1 and rises(placements[0].positions) {
-    result.score == placements[0].score
-      and result.positions[placements[0].at] == placements[0].positions
-  } by {
-    one_placement_is_kept(result, placements[0])
-  }
-
-  var score: i128 = 0, positions = List.filled(text_count, List<Size>())
-  for done, placement in placements {
-    // The lists have an entry for each use of a character.
-    invariant positions.size == text_count
-      and positions.sum(used => used.size) == placements[..done].sum(each => each.positions.size)
-
-    // The package's own proof can do without this, but a user's `claim never panics` can't.
-    invariant every at, used in positions { has_just(used, at, placements[..done]) }
-
-    score += placement.score
-    positions[placement.at].extend(placement.positions)
-  }
-
-  // A word never uses a character twice, so each repeat is an overlap.
-  spec total = score
-  spec uses = positions.sum(used => used.size)
-  for done, edit used in positions {
-    // Entries are only ever removed.
-    invariant positions.size == text_count and positions.sum(each => each.size) <= uses
-
-    // Each one that has gone has cost the penalty.
-    invariant score == total - overlap_penalty * (uses - positions.sum(each => each.size))
-    invariant every at, each in positions { has_just(each, at, placements) }
-    invariant every at in 0..done { rises(positions[at]) }
-
-    use_count = used.size
-    used.sort()
-    used.dedup()
-    score -= overlap_penalty * (use_count - used.size)
-  }
-
-  SearchAlignment { score, positions }
-}
-
-// Whether just these words' characters are highlighted, and the score is the sum of theirs, less
-// the penalty for each use of a character after the first.
-spec fn SearchAlignment.combines(self, placements: [Placement]) -> Bool {
-  uses = placements.sum(placement => placement.positions.size)
-  overlaps = uses - @positions.sum(used => used.size)
-  overlaps >= 0
-    and @score == placements.sum(placement => placement.score) - overlap_penalty * overlaps
-    and every at, used in @positions { rises(used) and has_just(used, at, placements) }
-}
-
-// Whether these are the positions that the words use in one text.
-spec fn has_just(used: [Size], at: Int, placements: [Placement]) -> Bool {
-  every position: Size { used.has(position) == is_used(placements, at, position) }
-}
-
-spec fn is_used(placements: [Placement], at: Int, position: Size) -> Bool {
-  any placement in placements { placement.uses(at, position) }
-}
-
-spec fn Placement.uses(self, at: Int, position: Size) -> Bool {
-  @at == at and @positions.has(position)
-}
-
-// How many of this word's characters the others use.
-spec fn Placement.shared_count(self, others: [Placement]) -> Int {
-  @positions.count(position => is_used(others, @at, position))
-}
-
-// The sum of the words' scores, less the penalty each time that one uses a character that an
-// earlier one has.
-spec fn total_of(placements: [Placement]) -> Int {
-  claim result <= placements.sum(placement => placement.score)
-
-  last = placements.last() else return 0
-  earlier = placements[..placements.size - 1]
-  total_of(earlier) + last.score - overlap_penalty * last.shared_count(earlier)
 }
 
 // An item that a search found. It's borrowed from the caller's list, where it's at `index`. There's

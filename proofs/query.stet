@@ -27,10 +27,6 @@ pub proof fn a_text_matches_itself(name: Str, case_rule: CaseRule) {
   fits_itself(Query(name, case_rule).keys, 0)
 }
 
-spec fn rises(positions: [Size]) -> Bool {
-  every at in 1..positions.size { positions[at - 1] < positions[at] }
-}
-
 proof fn fits_itself(keys: [MatchKey], at: Int) {
   require 0 <= at
   decreases keys.size - at
