@@ -130,7 +130,7 @@ fn Query.better_place(
     if @is_free(texts, others, free) { total_of(others + [free]) == total_of(others) + free.score }
   }
 
-  best = @place(texts, usage)
+  best = @place_avoiding(texts, usage)
   prove if best is some(found) { @is_free(texts, others, found) }
   prove every free: Placement {
     if @is_free(texts, others, free) { best is some(found) and found.is_preferred_to(free) }

@@ -15,24 +15,28 @@ fn Search.placements(self, texts: [Text]) -> List<Placement>? {
   placements
 }
 
-// Picks the text where this word scores most, or the earliest of those that tie. If it's given what
-// the other words use, it keeps off those characters.
-fn Query.place(self, texts: [Text], others: read Usage? = none) -> Placement? {
-  proved require if others is some(usage) { usage.covers(texts) and not @keys.is_empty() }
-  claim if others is none {
-    (result is not none) == any text in texts { @matches(text) }
-  }
+// Places this word on its own, as if there were no others.
+fn Query.place(self, texts: [Text]) -> Placement? {
+  claim (result is not none) == any text in texts { @matches(text) }
+  claim result == @place_avoiding(texts, Usage.empty())
 
+  @place_avoiding(texts, Usage.empty())
+}
+
+// Picks the text where this word scores most without the characters that are in use, or the
+// earliest of those that tie.
+fn Query.place_avoiding(self, texts: [Text], usage: Usage) -> Placement? {
+  proved require usage.is_inside(texts)
   claim if result is some(placed) {
     placed.at < texts.size
-      and @align_in(texts, placed.at, others) is some(best)
+      and @align_avoiding(texts[placed.at], usage.counts_in(placed.at)) is some(best)
       and placed.score == best.score - penalty_in(placed.at)
       and placed.positions == best.positions
   }
 
-  claim every at in 0..texts.size {
-    @align_in(texts, at, others) returns _
-      and if @align_in(texts, at, others) is some(other) {
+  claim every at, text in texts {
+    @align_avoiding(text, usage.counts_in(at)) returns _
+      and if @align_avoiding(text, usage.counts_in(at)) is some(other) {
         result is some(placed) and placed.beats(other, at)
       }
   }
@@ -40,18 +44,18 @@ fn Query.place(self, texts: [Text], others: read Usage? = none) -> Placement? {
   claim if result is some(placed) { @is_spelled(texts, placed) }
 
   var best: Placement? = none
-  for at in 0..texts.size {
+  for at, text in texts {
     invariant if best is some(placed) { placed.at < at }
 
     // The best so far beats each text that has been tried.
     invariant every earlier in 0..at {
-      @align_in(texts, earlier, others) returns _
-        and if @align_in(texts, earlier, others) is some(other) {
+      @align_avoiding(texts[earlier], usage.counts_in(earlier)) returns _
+        and if @align_avoiding(texts[earlier], usage.counts_in(earlier)) is some(other) {
           best is some(placed) and placed.beats(other, earlier)
         }
     }
 
-    Alignment { score, positions } = @align_in(texts, at, others) else continue
+    Alignment { score, positions } = @align_avoiding(text, usage.counts_in(at)) else continue
     placed = Placement {
       at,
       score: score - if at == 0 { 0 } else { other_text_penalty },
@@ -63,61 +67,4 @@ fn Query.place(self, texts: [Text], others: read Usage? = none) -> Placement? {
   }
 
   best
-}
-
-fn Query.align_in(self, texts: [Text], at: Size, others: read Usage?) -> Alignment? {
-  require at < texts.size
-  proved require if others is some(usage) { usage.covers(texts) and not @keys.is_empty() }
-
-  // A word that's placed on its own has a query's best alignment.
-  claim if others is none { result == @align(texts[at]) }
-
-  if others is some(usage) { @align_unused(texts[at], usage.counts[at]) } else { @align(texts[at]) }
-}
-
-// As `align`, but with just the characters whose count is 0. The others still make gaps and decide
-// where words start.
-fn Query.align_unused(self, text: Str, counts: [Int]) -> Alignment? {
-  proved require not @keys.is_empty() and counts.size == text.char_list().size
-
-  spec all_keys = @case_rule.keys(text.char_list())
-  claim if result is some(best) {
-    spells(@keys, all_keys, best.positions)
-      and are_unused(best.positions, counts)
-      and best.score == score_of(text.char_list(), best.positions)
-  }
-
-  // This leaves room to take a penalty off a score.
-  claim if result is some(best) {
-    best.score >= -(scoring.gap_penalty + scoring.skip_penalty) * counts.size
-  }
-
-  claim every other: List<Size> {
-    if spells(@keys, all_keys, other) and are_unused(other, counts) {
-      result is some(best)
-        and score_of(text.char_list(), other) <= best.score
-        and if score_of(text.char_list(), other) == best.score {
-          is_no_later(best.positions, other)
-        }
-    }
-  }
-
-  prove every other: List<Size> {
-    if spells(@keys, all_keys, other) { fits(@keys, all_keys, 0, 0) }
-  } by {
-    alignment.rest_fits(@keys, all_keys, other, 0)
-  }
-
-  if not @matches(text) { return none }
-  characters = text.char_list()
-  var keys = @case_rule.keys(characters)
-  for position, count in counts {
-    if count > 0 { keys[position] = no_key }
-  }
-
-  Candidate { query: @keys, keys, text: characters }.best()
-}
-
-spec fn are_unused(positions: [Size], counts: [Int]) -> Bool {
-  every position in positions { position < counts.size and counts[position] <= 0 }
 }

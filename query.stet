@@ -62,6 +62,9 @@ pub type Alignment = alignment.Alignment
 pub inline fn Query.align(self, text: Str) -> Alignment? {
   spec keys = @case_rule.keys(text.char_list())
 
+  // A search places a word on its own by this call, so the word has a query's best alignment.
+  claim result == @align_avoiding(text, [])
+
   claim (result is not none) == @matches(text)
   claim if result is some(best) {
     spells(@keys, keys, best.positions) and best.score == score_of(text.char_list(), best.positions)
@@ -95,16 +98,56 @@ pub inline fn Query.align(self, text: Str) -> Alignment? {
     CaseRule.keys never called and Candidate.best never called
   }
 
+  @align_avoiding(text, [])
+}
+
+// As `align`, but it keeps off each character that has a count above 0. Those still make gaps and
+// decide where words start.
+inline fn Query.align_avoiding(self, text: Str, counts: [Int]) -> Alignment? {
+  proved require counts.size <= text.char_list().size
+
+  spec all_keys = @case_rule.keys(text.char_list())
+  claim if counts.is_empty() { (result is not none) == @matches(text) }
+  claim if result is some(best) {
+    spells(@keys, all_keys, best.positions)
+      and are_unused(best.positions, counts)
+      and best.score == score_of(text.char_list(), best.positions)
+  }
+
+  // This leaves room to take a penalty off a score.
+  claim if result is some(best) {
+    best.score >= -(scoring.gap_penalty + scoring.skip_penalty) * text.char_list().size
+  }
+
+  claim every other: List<Size> {
+    if spells(@keys, all_keys, other) and are_unused(other, counts) {
+      result is some(best)
+        and score_of(text.char_list(), other) <= best.score
+        and if score_of(text.char_list(), other) == best.score {
+          is_no_later(best.positions, other)
+        }
+    }
+  }
+
   prove every other: List<Size> {
-    if spells(@keys, keys, other) { fits(@keys, keys, 0, 0) }
+    if spells(@keys, all_keys, other) { fits(@keys, all_keys, 0, 0) }
   } by {
-    alignment.rest_fits(@keys, keys, other, 0)
+    alignment.rest_fits(@keys, all_keys, other, 0)
   }
 
   if not @matches(text) { return none }
   if @keys.is_empty() { return Alignment { score: 0, positions: [] } }
   characters = text.char_list()
-  Candidate { query: @keys, keys: @case_rule.keys(characters), text: characters }.best()
+  var keys = @case_rule.keys(characters)
+  for position, count in counts {
+    if count > 0 { keys[position] = no_key }
+  }
+
+  Candidate { query: @keys, keys, text: characters }.best()
+}
+
+spec fn are_unused(positions: [Size], counts: [Int]) -> Bool {
+  every position in positions { position >= counts.size or counts[position] <= 0 }
 }
 
 // An item that matched. It's borrowed from the caller's list, where it's at `index`. The positions

@@ -6,6 +6,9 @@ part of abbrev
 // words, so it takes no longer however many there are.
 type Usage { counts: List<List<Int>> }
 
+// No character is in use. This has no counts at all, so it costs nothing to make.
+fn Usage.empty() -> Usage { Usage { counts: [] } }
+
 fn Usage.new(texts: [Text], placements: [Placement]) -> Usage {
   proved require every placement in placements { placement.is_inside(texts) }
   claim result.tallies(texts, placements)
@@ -19,6 +22,8 @@ fn Usage.new(texts: [Text], placements: [Placement]) -> Usage {
 
   usage
 }
+
+fn Usage.counts_in(self, at: Size) -> [Int] { @counts.get(at) else [] }
 
 type CountChange = Int where -1 <= it <= 1
 
@@ -47,6 +52,11 @@ fn Usage.add(edit self, placement: Placement, change: CountChange) {
 
     @counts[placement.at][position] += change
   }
+}
+
+// Whether it only has counts for characters that these texts have.
+spec fn Usage.is_inside(self, texts: [Text]) -> Bool {
+  every at, text in texts { @counts_in(at).size <= text.char_list().size }
 }
 
 spec fn Usage.covers(self, texts: [Text]) -> Bool {
