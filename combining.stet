@@ -53,6 +53,18 @@ fn combined(placements: [Placement], text_count: Size) -> SearchAlignment {
   SearchAlignment { score, positions }
 }
 
+// Whether any of the words share a character, which leaves fewer highlights than they have
+// characters.
+fn SearchAlignment.has_overlaps(self, placements: [Placement]) -> Bool {
+  proved require @combines(placements) and @score == total_of(placements)
+  proved require every placement in placements { rises(placement.positions) }
+  claim if not result { are_apart(placements) }
+
+  proof no_penalty_means_apart(placements)
+  @positions.sum(used => i128(used.size))
+    < placements.sum(placement => i128(placement.positions.size))
+}
+
 // Whether just these words' characters are highlighted, and the score is the sum of theirs, less
 // the penalty for each use of a character after the first.
 spec fn SearchAlignment.combines(self, placements: [Placement]) -> Bool {

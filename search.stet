@@ -94,9 +94,13 @@ pub fn Search.align(self, texts: [Text]) -> SearchAlignment? {
     }
   }
 
-  // It's the words, each placed on its own and then given its turn to move, unless the phrase
-  // scores at least as much.
-  claim if result is some(found) {
+  claim if @words.is_empty() {
+    result is some(found) and found.score == 0 and every used in found.positions { used.is_empty() }
+  }
+
+  // Otherwise it's the words, each placed on its own and then given its turn to move, unless the
+  // phrase scores at least as much.
+  claim if result is some(found) and not @words.is_empty() {
     @placements(texts) is some(first) and {
       last = if are_apart(first) { first } else { @after_turns(texts, first) }
       total = total_of(last)
@@ -109,16 +113,12 @@ pub fn Search.align(self, texts: [Text]) -> SearchAlignment? {
   }
 
   // No item scores less than it would if its words couldn't move.
-  claim if result is some(found) {
+  claim if result is some(found) and not @words.is_empty() {
     @placements(texts) is some(first)
       and found.score >= total_of(first)
       and if @words.size >= 2 and @phrase.place(texts) is some(phrase) {
         found.score >= phrase.score
       }
-  }
-
-  claim if @words.is_empty() {
-    result is some(found) and found.score == 0 and every used in found.positions { used.is_empty() }
   }
 
   // Beyond the scans in `matches`, a text is only folded and scored if there's something to
@@ -127,30 +127,31 @@ pub fn Search.align(self, texts: [Text]) -> SearchAlignment? {
     CaseRule.keys never called and Candidate.best never called
   }
 
+  // A picker opens with no words, and then there's nothing to place.
+  if @words.is_empty() {
+    return SearchAlignment { score: 0, positions: List.filled(texts.size, List<Size>()) }
+  }
+
   // No word is scored until all of them are known to match.
   if not @matches(texts) { return none }
 
   placements = try @placements(texts)
+  var by_words = combined(placements, texts.size)
+  prove by_words.score == total_of(placements)
 
-  // A picker opens with no words, and then there's nothing to combine or move.
-  if placements.is_empty() {
-    return SearchAlignment { score: 0, positions: List.filled(texts.size, List<Size>()) }
+  // One word has no other to overlap or to make a phrase with.
+  if @words.size == 1 { return by_words }
+
+  // In most items no words overlap, and then none would move.
+  if by_words.has_overlaps(placements) {
+    by_words = combined(@after_turns(texts, placements), texts.size)
   }
 
-  var apart = combined(placements, texts.size)
-  prove apart.score == total_of(placements)
-
-  // Most items lose nothing to overlaps, and then no word would move.
-  proof no_penalty_means_apart(placements)
-  if apart.score < placements.sum(placement => i128(placement.score)) {
-    apart = combined(@after_turns(texts, placements), texts.size)
-  }
-
-  if @words.size >= 2 and @phrase.place(texts) is some(phrase) and phrase.score >= apart.score {
+  if @phrase.place(texts) is some(phrase) and phrase.score >= by_words.score {
     return combined([phrase], texts.size)
   }
 
-  apart
+  by_words
 }
 
 // An item that a search found. It's borrowed from the caller's list, where it's at `index`. There's
