@@ -3,9 +3,15 @@
 part of abbrev
 
 // Adds up the words' scores, and merges their highlights.
-fn combined(placements: [Placement], text_count: Size) -> SearchAlignment {
-  proved require every placement in placements { placement.at < text_count }
-  claim result.positions.size == text_count and result.combines(placements)
+fn combined(placements: [Placement], texts: [Text]) -> SearchAlignment {
+  proved require every placement in placements { placement.at < texts.size }
+  claim result.positions.size == texts.size and result.combines(placements)
+  claim if every placement in placements { placement.is_inside(texts) } {
+    every at, used in result.positions {
+      every position in used { position < texts[at].char_count() }
+    }
+  }
+
   claim if every placement in placements { rises(placement.positions) } {
     result.score == total_of(placements)
   } by {
@@ -19,10 +25,10 @@ fn combined(placements: [Placement], text_count: Size) -> SearchAlignment {
     one_placement_is_kept(result, placements[0])
   }
 
-  var score: i128 = 0, positions = List.filled(text_count, List<Size>())
+  var score: i128 = 0, positions = List.filled(texts.size, List<Size>())
   for done, placement in placements {
     // The lists have an entry for each use of a character.
-    invariant positions.size == text_count
+    invariant positions.size == texts.size
       and positions.sum(used => used.size) == placements[..done].sum(each => each.positions.size)
 
     // The package's own proof can do without this, but a user's `claim never panics` can't.
@@ -37,7 +43,7 @@ fn combined(placements: [Placement], text_count: Size) -> SearchAlignment {
   spec uses = positions.sum(used => used.size)
   for done, edit used in positions {
     // Entries are only ever removed.
-    invariant positions.size == text_count and positions.sum(each => each.size) <= uses
+    invariant positions.size == texts.size and positions.sum(each => each.size) <= uses
 
     // Each one that has gone has cost the penalty.
     invariant score == total - overlap_penalty * (uses - positions.sum(each => each.size))

@@ -18,7 +18,17 @@ fn Search.placements(self, texts: [Text]) -> List<Placement>? {
 // Places this word on its own, as if there were no others.
 fn Query.place(self, texts: [Text]) -> Placement? {
   claim (result is not none) == any text in texts { @matches(text) }
-  claim result == @place_avoiding(texts, Usage.empty())
+  claim if result is some(placed) { @is_spelled(texts, placed) }
+
+  // It has a query's best alignment in its text, and that beats the best in each of the others.
+  claim if result is some(placed) {
+    @align(texts[placed.at]) is some(best) and placed.positions == best.positions
+  }
+
+  claim every at, text in texts {
+    @align(text) returns _
+      and if @align(text) is some(other) { result is some(placed) and placed.beats(other, at) }
+  }
 
   @place_avoiding(texts, Usage.empty())
 }

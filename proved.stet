@@ -7,7 +7,7 @@
 
 must not panic
 
-import ./abbrev { CaseRule, Match, Query, Search, SearchMatch, TieRule, main_size }
+import ./abbrev { CaseRule, Match, Query, Search, SearchMatch, TieRule, is_named, main_size }
 
 // What a picker does on each keystroke. These claims are in terms of what was typed.
 fn pick<Item>(
@@ -117,11 +117,6 @@ fn search<Item>(
   }
 
   Search(typed, case_rule).rank(items, texts_of, tie_rule)
-}
-
-// Whether there's a main text, which isn't empty and is just these words.
-spec fn is_named(texts: [Text], words: [[Char]], case_rule: CaseRule) -> Bool {
-  main_size(texts) > 0 and case_rule.is_same_text(texts[0].char_list(), abbrev.joined(words))
 }
 
 pub fn search_products(

@@ -62,10 +62,8 @@ pub type Alignment = alignment.Alignment
 pub inline fn Query.align(self, text: Str) -> Alignment? {
   spec keys = @case_rule.keys(text.char_list())
 
-  // A search places a word on its own by this call, so the word has a query's best alignment.
-  claim result == @align_avoiding(text, [])
-
   claim (result is not none) == @matches(text)
+  claim (result is not none) == fits(@keys, keys, 0, 0)
   claim if result is some(best) {
     spells(@keys, keys, best.positions) and best.score == score_of(text.char_list(), best.positions)
   }

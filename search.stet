@@ -127,16 +127,16 @@ pub fn Search.align(self, texts: [Text]) -> SearchAlignment? {
     CaseRule.keys never called and Candidate.best never called
   }
 
+  // No word is scored until all of them are known to match.
+  if not @matches(texts) { return none }
+
   // A picker opens with no words, and then there's nothing to place.
   if @words.is_empty() {
     return SearchAlignment { score: 0, positions: List.filled(texts.size, List<Size>()) }
   }
 
-  // No word is scored until all of them are known to match.
-  if not @matches(texts) { return none }
-
   placements = try @placements(texts)
-  var by_words = combined(placements, texts.size)
+  var by_words = combined(placements, texts)
   prove by_words.score == total_of(placements)
 
   // One word has no other to overlap or to make a phrase with.
@@ -144,11 +144,11 @@ pub fn Search.align(self, texts: [Text]) -> SearchAlignment? {
 
   // In most items no words overlap, and then none would move.
   if by_words.has_overlaps(placements) {
-    by_words = combined(@after_turns(texts, placements), texts.size)
+    by_words = combined(@after_turns(texts, placements), texts)
   }
 
   if @phrase.place(texts) is some(phrase) and phrase.score >= by_words.score {
-    return combined([phrase], texts.size)
+    return combined([phrase], texts)
   }
 
   by_words

@@ -41,26 +41,3 @@ proof fn later_move_is_unseen(
   require moves_before(search.words, word, later), after == before.with_item_at(later, after[later])
   claim search.others_at_turn(word, first, after) == search.others_at_turn(word, first, before)
 }
-
-proof fn alone_shares_nothing(placements: [Placement], word: Int) {
-  require 0 <= word < placements.size
-  claim is_alone(placements, word) == (placements[word].shared_count(placements.without(word)) == 0)
-}
-
-// Words that lose nothing to overlaps have none.
-proof fn no_penalty_means_apart(placements: [Placement]) {
-  require every placement in placements { rises(placement.positions) }
-  claim if total_of(placements) >= placements.sum(placement => placement.score) {
-    are_apart(placements)
-  }
-
-  prove every word in 0..placements.size {
-    if total_of(placements) >= placements.sum(placement => placement.score) {
-      is_alone(placements, word)
-    }
-  } by {
-    // A word that shared a character would take the total below that sum.
-    any_word_can_come_last(placements, word)
-    alone_shares_nothing(placements, word)
-  }
-}

@@ -9,16 +9,6 @@ proof fn white_space_has_no_words(typed: [Char]) {
   if typed.size > 0 { white_space_has_no_words(typed[1..]) }
 }
 
-// One word alone has no overlaps.
-proof fn one_placement_is_kept(found: SearchAlignment, placement: Placement) {
-  require found.combines([placement]), placement.at < found.positions.size
-  require rises(placement.positions)
-  claim found.score == placement.score and found.positions[placement.at] == placement.positions
-
-  spec used = found.positions[placement.at]
-  same_members_sorted(used, placement.positions, (a, b) => a < b)
-}
-
 // A search for one word in one text gives what a query for that word does.
 pub proof fn one_word_is_a_query(
   search: Search,
@@ -38,6 +28,28 @@ pub proof fn one_word_is_a_query(
   prove search.words[0].keys == query.keys
 }
 
+// Whether there's a main text, which isn't empty and is just these words.
+internal spec fn is_named(texts: [Text], words: [[Char]], case_rule: CaseRule) -> Bool {
+  main_size(texts) > 0 and case_rule.is_same_text(texts[0].char_list(), joined(words))
+}
+
+// Like every claim, this leaves out a case rule that panics or hangs.
+spec fn CaseRule.is_same_text(self, a: [Char], b: [Char]) -> Bool {
+  @keys(a) returns _
+    and a.size == b.size
+    and every at, character in a { @equates(character, b[at]) }
+}
+
+// Whether this is the search for these words, and they're the whole main text.
+spec fn Search.names(self, texts: [Text], words: [[Char]], case_rule: CaseRule) -> Bool {
+  @is_search_for(words, case_rule) and is_named(texts, words, case_rule)
+}
+
+// Whether this is the search for these words, and the main text is longer than their phrase.
+spec fn Search.falls_short_of(self, texts: [Text], words: [[Char]], case_rule: CaseRule) -> Bool {
+  @is_search_for(words, case_rule) and words.size > 0 and main_size(texts) > joined(words).size
+}
+
 // Typing an item's whole main text has to put it before any item whose main text is longer,
 // whatever that one's other texts are. This checks the weights against that harm, whatever they're
 // changed to.
@@ -48,9 +60,7 @@ pub proof fn whole_main_text_wins(
   own: [Text],
   longer: [Text],
 ) {
-  require search.is_search_for(words, case_rule), words.size > 0
-  require own.size > 0, case_rule.is_same_text(own[0].char_list(), joined(words))
-  require longer.size > 0, longer[0].char_list().size > own[0].char_list().size > 0
+  require search.names(own, words, case_rule), main_size(longer) > main_size(own)
   claim if search.align(own) is some(found) and search.align(longer) is some(other) {
     other.score < found.score
   }
@@ -59,24 +69,13 @@ pub proof fn whole_main_text_wins(
   longer_main_text_earns_less(search, words, case_rule, longer)
 }
 
-// Like every claim, this leaves out a case rule that panics or hangs.
-internal spec fn CaseRule.is_same_text(self, a: [Char], b: [Char]) -> Bool {
-  @keys(a) returns _
-    and a.size == b.size
-    and every at, character in a { @equates(character, b[at]) }
-}
-
-spec fn full_marks(size: Int) -> Int { size * scoring.run_bonus + scoring.whole_text_bonus }
-
 proof fn whole_main_text_earns_full_marks(
   search: Search,
   words: [[Char]],
   case_rule: CaseRule,
   texts: [Text],
 ) {
-  require search.is_search_for(words, case_rule), words.size > 0
-  require texts.size > 0, case_rule.is_same_text(texts[0].char_list(), joined(words))
-  require joined(words).size > 0
+  require search.names(texts, words, case_rule)
   claim if search.align(texts) is some(found) { found.score >= full_marks(joined(words).size) }
 
   spec main = texts[0].char_list()
@@ -92,8 +91,7 @@ proof fn longer_main_text_earns_less(
   case_rule: CaseRule,
   texts: [Text],
 ) {
-  require search.is_search_for(words, case_rule), words.size > 0
-  require texts.size > 0, texts[0].char_list().size > joined(words).size
+  require search.falls_short_of(texts, words, case_rule)
   claim if search.align(texts) is some(found) { found.score < full_marks(joined(words).size) }
 
   if search.phrase.place(texts) is some(phrase) {
@@ -108,49 +106,6 @@ proof fn longer_main_text_earns_less(
   }
 }
 
-// This holds wherever the words are, so it doesn't depend on how they move.
-proof fn words_earn_less(
-  search: Search,
-  words: [[Char]],
-  case_rule: CaseRule,
-  texts: [Text],
-  placements: [Placement],
-) {
-  require search.is_search_for(words, case_rule), words.size > 0
-  require texts.size > 0, texts[0].char_list().size > joined(words).size
-  require search.are_spelled(texts, placements)
-  claim total_of(placements) < full_marks(joined(words).size)
-
-  // At best, each word is one of the other texts.
-  prove every at, placement in placements { placement.score <= full_marks(words[at].size) } by {
-    // The same bound as for the phrase.
-    placed_earns_at_most_full_marks(search.words[at], texts, placement)
-  }
-
-  placed_earns_at_most_full_marks(search.words[0], texts, placements[0])
-  a_space_earns_more_than_a_whole_word(placements, words)
-}
-
-proof fn placed_earns_at_most_full_marks(word: Query, texts: [Text], placed: Placement) {
-  require word.is_spelled(texts, placed)
-  claim placed.score <= full_marks(word.keys.size)
-  claim if texts[0].char_list().size > word.keys.size { placed.score < full_marks(word.keys.size) }
-}
-
-// Each word may be a whole text, but a phrase earns more than that for each of its spaces.
-proof fn a_space_earns_more_than_a_whole_word(placements: [Placement], words: [[Char]]) {
-  require placements.size == words.size > 0
-  require every at, placement in placements { placement.score <= full_marks(words[at].size) }
-  decreases words.size
-  claim placements.sum(placement => placement.score)
-    <= full_marks(joined(words).size) - (words.size - 1)
-
-  last = words.size - 1
-  if last > 0 {
-    a_space_earns_more_than_a_whole_word(placements[..last], words[..last])
-  }
-}
-
 // An item whose main text is the whole phrase has each of the words.
 pub proof fn whole_main_text_matches(
   search: Search,
@@ -158,8 +113,7 @@ pub proof fn whole_main_text_matches(
   case_rule: CaseRule,
   texts: [Text],
 ) {
-  require search.is_search_for(words, case_rule)
-  require texts.size > 0, case_rule.is_same_text(texts[0].char_list(), joined(words))
+  require search.names(texts, words, case_rule)
   claim search.matches(texts)
 
   spec keys = case_rule.keys(texts[0].char_list())

@@ -1,5 +1,8 @@
-// Why an item's total is the same however its overlaps are counted: by the repeats in its
-// highlights, word by word in the order typed, or with any one word left until last.
+// The lemmas about an item's total, in three groups:
+// - It's the same however its overlaps are counted: by the repeats in its highlights, word by word
+//   in the order typed, or with any one word left until last.
+// - What it is when no words overlap, which begins at `one_placement_is_kept`.
+// - How high it can be, which begins at `full_marks`.
 
 part of abbrev
 
@@ -157,4 +160,82 @@ proof fn one_more_word(
     at => highlights[at].count(position => is_used(all, at, position)),
     at => highlights[at].count(position => is_used(rest, at, position)),
   )
+}
+
+// One word alone has no overlaps.
+proof fn one_placement_is_kept(found: SearchAlignment, placement: Placement) {
+  require found.combines([placement]), placement.at < found.positions.size
+  require rises(placement.positions)
+  claim found.score == placement.score and found.positions[placement.at] == placement.positions
+
+  spec used = found.positions[placement.at]
+  same_members_sorted(used, placement.positions, (a, b) => a < b)
+}
+
+proof fn alone_shares_nothing(placements: [Placement], word: Int) {
+  require 0 <= word < placements.size
+  claim is_alone(placements, word) == (placements[word].shared_count(placements.without(word)) == 0)
+}
+
+// Words that lose nothing to overlaps have none.
+proof fn no_penalty_means_apart(placements: [Placement]) {
+  require every placement in placements { rises(placement.positions) }
+  claim if total_of(placements) >= placements.sum(placement => placement.score) {
+    are_apart(placements)
+  }
+
+  prove every word in 0..placements.size {
+    if total_of(placements) >= placements.sum(placement => placement.score) {
+      is_alone(placements, word)
+    }
+  } by {
+    // A word that shared a character would take the total below that sum.
+    any_word_can_come_last(placements, word)
+    alone_shares_nothing(placements, word)
+  }
+}
+
+// The most that a word or a phrase of this size can score.
+spec fn full_marks(size: Int) -> Int { size * scoring.run_bonus + scoring.whole_text_bonus }
+
+// This holds wherever the words are, so it doesn't depend on how they move.
+proof fn words_earn_less(
+  search: Search,
+  words: [[Char]],
+  case_rule: CaseRule,
+  texts: [Text],
+  placements: [Placement],
+) {
+  require search.falls_short_of(texts, words, case_rule)
+  require search.are_spelled(texts, placements)
+  claim total_of(placements) < full_marks(joined(words).size)
+
+  // At best, each word is one of the other texts.
+  prove every at, placement in placements { placement.score <= full_marks(words[at].size) } by {
+    // The same bound as for the phrase.
+    placed_earns_at_most_full_marks(search.words[at], texts, placement)
+  }
+
+  placed_earns_at_most_full_marks(search.words[0], texts, placements[0])
+  a_space_earns_more_than_a_whole_word(placements, words)
+}
+
+proof fn placed_earns_at_most_full_marks(word: Query, texts: [Text], placed: Placement) {
+  require word.is_spelled(texts, placed)
+  claim placed.score <= full_marks(word.keys.size)
+  claim if texts[0].char_list().size > word.keys.size { placed.score < full_marks(word.keys.size) }
+}
+
+// Each word may be a whole text, but a phrase earns more than that for each of its spaces.
+proof fn a_space_earns_more_than_a_whole_word(placements: [Placement], words: [[Char]]) {
+  require placements.size == words.size > 0
+  require every at, placement in placements { placement.score <= full_marks(words[at].size) }
+  decreases words.size
+  claim placements.sum(placement => placement.score)
+    <= full_marks(joined(words).size) - (words.size - 1)
+
+  last = words.size - 1
+  if last > 0 {
+    a_space_earns_more_than_a_whole_word(placements[..last], words[..last])
+  }
 }
