@@ -1,8 +1,15 @@
 # abbrev
-A Stet package for command palettes, product search and other pickers. Someone types a few letters,
-and it puts the likeliest items first and says which characters to highlight.
+This is a Stet package for command palettes, product search and other pickers. Someone types a few
+letters, and it puts the likeliest items first and says which characters to highlight. Letters that
+begin words or follow one another score best.
 
-Add it to a program with `stet add PATH/TO/THIS/FOLDER local/abbrev`.
+Add it to a program with `stet add PATH/TO/THIS/FOLDER local/abbrev`. Each example below is a whole
+program. Put it in your program's src/main.stet, and `stet run` prints the lines that follow it.
+
+## Ranking items
+Use a `Query` if each item has one text, and what's typed is one abbreviation whose order and spaces
+matter, as in a command palette. Give `rank` your items, of any type, and a function that returns
+each one's text.
 
 ```stet
 import local/abbrev { Query }
@@ -26,27 +33,13 @@ Whole Milk: 124 [6, 7, 8, 9]
 Buttermilk: 92 [6, 7, 8, 9]
 ```
 
-demo/main.stet is a small command palette that draws the highlights. Build it with
-`stet build demo/main.stet -o tmp/demo`, and try `tmp/demo of`.
+An item matches if its text has the typed characters in order. You get a `Match` for each one, best
+first, with ties in the order given. It has the `item`, which is borrowed from your list, its
+`index` there, its `score` and the `positions` to highlight. An empty query returns every item, with
+a score of 0.
 
-| Call | What it does |
-|-|-|
-| `Query(typed)`, `Query(typed, case_rule)` | Prepares what was typed. Spaces and symbols have to match like any other character. |
-| `query.rank(items, text_of)` | Returns a `Match` for each item that matches, best first, with ties in the order given. An empty query returns every item, with a score of 0. |
-| `query.rank(items, text_of, :shorter_first)` | The same, but a tie goes to the shorter text (see Ties). |
-| `query.align(text)` | Returns one text's `score` and `positions`, or none if it doesn't match. |
-| `query.matches(text)` | Says whether the text has the query's characters in order. |
-| `abbrev.spans(text, positions)` | Cuts a text into highlighted and plain pieces for drawing, and keeps accents with their letters. It panics on a position past the text's end. |
-
-A `Match` has the `item`, which is borrowed from your list, its `index` there, its `score` and its
-`positions`. **Positions count characters (code points) from 0, and not bytes,** so draw them with
-`spans` and don't slice the text by them. If several alignments score best, you get the earliest:
-the one with the lower position where they first differ.
-
-## Searching by words
-Use a `Query` if each item has one text, and what's typed is one abbreviation whose order and spaces
-matter, as in a command palette. Use a `Search` if people type words in the order that they think of
-them, or if an item has several texts, such as a name, a brand and a code.
+Use a `Search` if people type words in the order that they think of them, or if an item has several
+texts, such as a name, a brand and a code. Your function returns the item's main text first.
 
 ```stet
 import local/abbrev { Search }
@@ -70,56 +63,41 @@ Acme Milk: 296 [[0, 1, 2, 3, 4, 5, 6, 7, 8], []]
 Whole Milk: 244 [[6, 7, 8, 9], [0, 1, 2, 3]]
 ```
 
-| Call | What it does |
-|-|-|
-| `Search(typed)`, `Search(typed, case_rule)` | Splits what was typed into words at Unicode white space, whatever the case rule. White space at the ends, or repeated, changes nothing. |
-| `search.rank(items, texts_of)` | Returns a `SearchMatch` for each item that matches, best first, with ties in the order given. `texts_of` is called once for each item, and gives its main text first. With no words, every item comes back, with a score of 0 and no highlights. |
-| `search.rank(items, texts_of, :shorter_first)` | The same, but a tie goes to the shorter main text (see Ties). |
-| `search.align(texts)` | Returns the `score` and `positions` for one item's texts, or none if they don't match. |
-| `search.matches(texts)` | Says whether each word matches at least one of the texts, as a query would. A word never runs from one text into the next, but words may overlap. |
+A search splits what was typed into words at Unicode white space, whatever the case rule. White
+space at the ends, or repeated, changes nothing. An item matches if each word matches at least one
+of its texts, as a query would. A word never runs from one text into the next, but words may
+overlap. With no words, every item comes back, with a score of 0 and no highlights.
 
 A `SearchMatch` has the same fields as a `Match`, but its `positions` has a list for each text, in
-their order. Each list rises and may be empty, and `spans(texts[n], found.positions[n])` draws it.
-Its `score` is an `i128`, so that no number of words can overflow it.
+their order. Each list rises and may be empty. Its `score` is an `i128`, so that no number of words
+can overflow it.
 
-Odd white space in a main text earns it no place in a search, even if it was typed that way. So a
-search for `"a  b"`, with two spaces, puts `"a b c"` (96) before `"a  b"` (91).
+### The calls
+| Call | What it does |
+|-|-|
+| `Query(typed)`, `Search(typed)` | Each prepares what was typed. A second argument sets the case rule (see Case). |
+| `query.rank(items, text_of)`, `search.rank(items, texts_of)` | Each returns the matches, best first, and calls your function once for each item. A third argument sets the tie rule (see Ties). |
+| `query.align(text)`, `search.align(texts)` | Each returns one item's `score` and `positions`, or none if it doesn't match. |
+| `query.matches(text)`, `search.matches(texts)` | Each says whether one item matches, without scoring it. |
+| `abbrev.spans(text, positions)` | It cuts a text into highlighted and plain pieces for drawing, and keeps accents with their letters. For a search, call `spans(texts[n], found.positions[n])` for each text. |
 
-**Look up an exact code first,** before you search, since a code that's typed in full can lose to
-part of a name. "1234" puts `["12340 Bolt", "8"]` (128) before `["Tea", "1234"]` (120).
+demo/main.stet is a small command palette that draws the highlights. From this folder, build it with
+`stet build demo/main.stet -o tmp/demo`, and try `tmp/demo of`.
 
-## If a lookup can fail
-**Getting an item's text mustn't fail.** Stet refuses a program whose `text_of`, for a query, or
-`texts_of`, for a search, can fail. Get the texts first, where you can handle a failure or pass it
-on, and rank those. A match's `index` then leads back to its item.
-
-```stet
-import local/abbrev { Query }
-
-data UnknownCode { code: Int }
-
-fn name_of(code: Int) -> Text {
-  match code {
-    41 => "Rice"
-    42 => "Green Tea"
-    else => fail UnknownCode { code }
-  }
-}
-
-fn main() {
-  codes = [41, 42]
-  names = codes.map(code => name_of(code))
-  for found in Query("tea").rank(names, name => name) {
-    Console.print("{codes[found.index]}: {found.item}")
-  }
-}
-```
-```text
-42: Green Tea
-```
-
-Or `catch` the failure inside your function, and give a text to use in its place. An empty text, or
-an empty list of texts, leaves the item out unless nothing is typed.
+## What to watch for
+- **Positions count characters (code points) from 0, and not bytes.** Draw them with `spans`, and
+  don't slice the text by them. `spans` panics on a position past the text's end.
+- **By default, only the letters A to Z ignore case, and nothing is normalized.** So "é" finds
+  neither "É" nor an "e" with a combining accent (see Case).
+- **Punctuation has to match exactly,** in queries and searches alike, and so do a query's spaces.
+  "ben's" misses Ben’s, which has a curly apostrophe (see Punctuation).
+- **A poor match is still a match,** and its score may be negative. Only compare scores for the same
+  query.
+- **A code that's typed in full can lose to part of a name,** so look up an exact code before you
+  search. "1234" puts `["12340 Bolt", "8"]` (128) before `["Tea", "1234"]` (120).
+- **Getting an item's text mustn't fail,** or Stet refuses your program (see If a lookup can fail).
+- **There's no limit on the length of a text or of what's typed,** so set your own if strangers
+  supply both (see Cost).
 
 ## Ties
 Items with the same score stay in the order given. To let a tie go to the shorter text, pass
@@ -150,6 +128,8 @@ Apple Juice: 128
 - An empty query, or a search with no words, still returns every item in the order given.
 
 ## Case
+A `CaseRule` says which characters count as the same.
+
 | Rule | Two characters match if |
 |-|-|
 | `:ignore_ascii`, the default | They're the same, apart from the case of A to Z. |
@@ -165,10 +145,9 @@ A character is a code point, and not what a reader sees as one. A rule maps one 
 query and the texts through `unicode.nfc` first, and draw the text that you passed.
 
 ## Punctuation
-**Punctuation has to match exactly,** in queries and searches alike. "ben's" misses Ben’s, which has
-a curly apostrophe, and "coca-cola" misses Coca Cola. A search for "coca cola" puts
-`["Fanta", "Coca Cola"]` (280) before `["Coca-Cola"]` (252). A folding of your own mends all three.
-It takes the default rule's place, so it has to fold case too.
+Since punctuation has to match exactly, "ben's" misses Ben’s, and "coca-cola" misses Coca Cola. A
+search for "coca cola" puts `["Fanta", "Coca Cola"]` (280) before `["Coca-Cola"]` (252). A folding
+of your own mends all three. It takes the default rule's place, so it has to fold case too.
 
 ```stet
 import local/abbrev { Search }
@@ -198,7 +177,43 @@ coca cola: Coca-Cola (296)
 coca cola: Fanta, Coca Cola (280)
 ```
 
+## If a lookup can fail
+Stet refuses a program whose `text_of`, for a query, or `texts_of`, for a search, can fail. Get the
+texts first, where you can handle a failure or pass it on, and rank those. A match's `index` then
+leads back to its item.
+
+```stet
+import local/abbrev { Query }
+
+data UnknownCode { code: Int }
+
+fn name_of(code: Int) -> Text {
+  match code {
+    41 => "Rice"
+    42 => "Green Tea"
+    else => fail UnknownCode { code }
+  }
+}
+
+fn main() {
+  codes = [41, 42]
+  names = codes.map(code => name_of(code))
+  for found in Query("tea").rank(names, name => name) {
+    Console.print("{codes[found.index]}: {found.item}")
+  }
+}
+```
+```text
+42: Green Tea
+```
+
+Or `catch` the failure inside your function, and give a text to use in its place. An empty text, or
+an empty list of texts, leaves the item out unless nothing is typed.
+
 ## Scores
+An alignment is one way to spell what was typed with a text's characters. A match has its text's
+best alignment, by these points.
+
 | For | Points |
 |-|-:|
 | Each highlighted character that begins the text, follows the previous one directly or starts a word | +32 |
@@ -206,10 +221,11 @@ coca cola: Fanta, Coca Cola (280)
 | Each character in a gap between two highlighted ones | -1 |
 | Highlighting the whole text | +8 |
 
-A score may be negative, and the item still matches. Only compare scores for the same query. Any
-character that isn't highlighted makes a gap, even a combining mark or an invisible one. Ending a
-word earns nothing, so "ham" puts Hamster Food (96) before Smoked Ham (92).
+Any character that isn't highlighted makes a gap, even a combining mark or an invisible one. Ending
+a word earns nothing, so "ham" puts Hamster Food (96) before Smoked Ham (92). If several alignments
+score best, you get the earliest, which has the lower position where they first differ.
 
+### Where words start
 A word starts at a letter or a number that begins the text or follows any other kind of character,
 such as a space, punctuation or a symbol. It also starts at the capitals in `openRecentFile`, at
 both H's in `parseHTTPHeader`, and where letters and numbers meet, as in `500ml` or `½cup`. After an
@@ -219,11 +235,13 @@ comma that itself follows a number (`0.5`, `1,5`). Combining marks, such as acce
 are passed over. These rules use Unicode's categories, whatever the case rule. A title-case letter
 counts as a capital, and a letter that has no case counts as small. It follows that:
 - A version or a date that's written with full stops or commas, such as `1.2.5`, is one word too.
-- A soft hyphen or a zero-width joiner counts as a hyphen does, so the letter after it starts a word.
+- A soft hyphen or a zero-width joiner counts as a hyphen does, so the letter after it starts a
+  word.
 - A change of script has no rule of its own. The B of `USB线` starts a word, as the last capital
   before a small letter, and `线` doesn't.
 - The S of `BEN'S` and the L of `URLs` start words.
 
+### How a search is scored
 A search is scored in four steps:
 1. Each word is placed on its own. In each text it has a query's best alignment and score, less 16
    in any text but the first. It goes to the text where that's highest, or the earliest that ties.
@@ -236,18 +254,22 @@ A search is scored in four steps:
 4. Two or more words are also joined by single spaces, in the order typed, and placed as one word
    is. If that phrase scores at least the total, the item has its score and highlights instead.
 
-So "shirt s" puts `["Shirt", "S"]` (192) before `["Shirt", "M"]` (168). **Words move once each, so
-they don't always reach the best arrangement.** Nor does a word that shares nothing move to make room
+So "shirt s" puts `["Shirt", "S"]` (192) before `["Shirt", "M"]` (168). Words move once each, so
+they don't always reach the best arrangement. Nor does a word that shares nothing move to make room
 for another.
+
+Odd white space in a main text earns it no place in a search, even if it was typed that way. So a
+search for `"a  b"`, with two spaces, puts `"a b c"` (96) before `"a  b"` (91).
 
 ## Cost
 An item that doesn't match costs a call of `text_of` and one scan. One that does takes time in
 proportion to its length times the query's. While it's being scored, it takes up to that many bytes,
 and 16 more for each of its characters. An empty query only costs the calls of `text_of`. The
-matches are then sorted. There's no limit on either length, so set your own if strangers supply both.
+matches are then sorted.
 
 In bench/main.stet, a million names of four words took 0.05 s if none matched, and 0.3 s if nearly
-all did. A query of 1,000 characters that matched everywhere in a text of a million took 6 s and 1 GB.
+all did. A query of 1,000 characters that matched everywhere in a text of a million took 6 s and
+1 GB.
 
 In a search, an item that doesn't match costs a call of `texts_of` and at most one scan of its texts
 for each word. One that does takes time in proportion to its texts' total length times the length
@@ -259,7 +281,9 @@ Shorter first adds a scan of each match's text, or main text, and a sort of the 
 For a million matches, that took about 0.3 s more.
 
 ## What's proved
-For a query:
+Stet proves the rules below for every input, within the limits under Where the proofs stop.
+
+These hold for a query:
 - A text matches exactly when it has the query's characters in order, under the case rule. That
   covers any `:fold` function.
 - The positions rise, lie inside the text and spell the query, and the score is what they earn. No
@@ -274,7 +298,7 @@ For a query:
 - `matches` applies the case rule no more times than the text has characters, and never for an empty
   query. `align` only searches for the best alignment if the text matches and the query isn't empty.
 
-For a search:
+These hold for a search:
 - Its words are the stretches between white space, and an item matches exactly when each of them
   matches one of its texts.
 - The score and the highlights follow the four steps under Scores. There's a list of positions for
@@ -289,7 +313,7 @@ For a search:
   between them and no other white space.
 - `align` scores no word unless all of them match.
 
-For both:
+These hold for both:
 - A ranking has each matching item once, with the score and highlights above, and no other item.
 - Better scores come first. Ties keep the order given. With shorter first, they go to the shorter
   text (in a search, the main text), and then to the earlier item.
@@ -302,33 +326,38 @@ For both:
 ### Where the proofs stop
 - **Item types.** Stet proves `rank` for one type of item at a time, and only for a `text_of` or
   `texts_of` that has no side effects. proved.stet does that for items that are numbers, and for a
-  sample product record. That the tie rule changes nothing but the order is proved for numbers alone.
-  `rank` can't look inside an item, so its type shouldn't matter. To have a rule proved for your own
-  type, write that rule as a claim on your function that calls `rank`. That doesn't prove the other
-  rules for your type.
+  sample product record. That the tie rule changes nothing but the order is proved for numbers
+  alone. `rank` can't look inside an item, so its type shouldn't matter. To have a rule proved for
+  your own type, write that rule as a claim on your function that calls `rank`. That doesn't prove
+  the other rules for your type.
 - **Panics.** A long enough query and text still run out of memory (see Cost), and a function that
   you supply may panic or hang. `spans` checks its positions at run time.
 - **What's taken as given.** The proofs rely on Stet's standard library and its Unicode tables. They
   define a score by scoring.stet, whose weights the code shares.
 
-### What's only tested
-- That the scores in scoring.stet and the word starts in word_rules.stet are the ones under Scores.
-  tests/model.tests compares the package with a separate model, which tries every alignment, knows
-  each kind of character and follows a search's four steps.
-- That `text_of` or `texts_of` is called once for each item, and ranking with one that has side
-  effects.
-- That the standard library's white space is Unicode's, and that a search with no words reads no
-  text.
-- Which pieces `spans` returns.
-- How much time and memory a call takes, and so that `rank` rejects an item as cheaply as `matches`
-  does. test/large.stet runs inputs that would take far too long if that grew much faster than Cost
-  says. slow/speed.sh times plain queries against an earlier commit, and is run by hand.
-- That `stet add` warns of no panic or unproved guard. slow/importer.sh checks that, and is run by
-  hand.
-
 ### Proving that your own call can't panic
 Write `claim never panics` in the function that makes it, as slow/importer.sh does.
-- If your program has no `:fold` function at all, Stet may refuse that claim and name `call_stored_`.
-  In that case use `:fold` with a function that calls `lower_ascii`, in place of the default rule.
+- If your program has no `:fold` function at all, Stet may refuse that claim and name
+  `call_stored_`. In that case use `:fold` with a function that calls `lower_ascii`, in place of the
+  default rule.
 - A `must not panic` line in your program refuses `rank` and `align`, since it doesn't use the
   package's claims. `must only panic explicitly` accepts them.
+
+## What's only tested
+- Tests check that the scores in scoring.stet and the word starts in word_rules.stet are the ones
+  under Scores. They compare the package with a separate model, in tests/model/, which tries every
+  alignment, knows each kind of character and follows a search's four steps.
+- Tests check that `text_of` or `texts_of` is called once for each item, and that ranking works with
+  one that has side effects.
+- Tests check that the standard library's white space is Unicode's, and that a search with no words
+  reads no text.
+- Tests check which pieces `spans` returns.
+- A call's time and memory are only tested, and so is whether `rank` rejects an item as cheaply as
+  `matches` does. test/large.stet runs inputs that would take far too long if the cost grew much
+  faster than Cost says. slow/speed.sh times plain queries against an earlier commit.
+- slow/importer.sh checks that `stet add` warns of no panic or unproved guard.
+
+## Changing the package
+Start at abbrev.stet, which lists the package's parts. NOTES.md has the rules that must always hold.
+A change has to pass `stet prove --thorough` and `stet test --thorough --scripts`. Those don't run
+the two scripts in slow/, so run them by hand from this folder.
