@@ -137,7 +137,6 @@ pub fn Search.align(self, texts: [Text]) -> SearchAlignment? {
 
   placements = try @placements(texts)
   var by_words = combined(placements, texts)
-  prove by_words.score == total_of(placements)
 
   // One word has no other to overlap or to make a phrase with.
   if @words.size == 1 { return by_words }

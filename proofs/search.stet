@@ -100,6 +100,8 @@ proof fn longer_main_text_earns_less(
 
   if search.placements(texts) is some(first) {
     words_earn_less(search, words, case_rule, texts, first)
+
+    // The same bound holds once the words have moved.
     if search.after_turns(texts, first) returns last {
       words_earn_less(search, words, case_rule, texts, last)
     }
