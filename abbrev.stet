@@ -20,3 +20,6 @@ import ./scoring { other_text_penalty, overlap_penalty }
 part case_rule, query, ranking, spans
 part search, placement, placing, combining, moving, usage
 part proofs/query, proofs/search, proofs/moving, proofs/totals
+
+// A score, where higher is better, and the positions of the characters to highlight.
+pub type Alignment = alignment.Alignment

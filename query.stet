@@ -53,9 +53,6 @@ inline fn Query.scan(self, text: Str, case_rule: CaseRule) -> Bool {
   false
 }
 
-// A score, where higher is better, and the positions of the characters to highlight.
-pub type Alignment = alignment.Alignment
-
 // Returns the highest-scoring way to spell the query with the text's characters, or none if the
 // text doesn't match. A match takes time and memory in proportion to its length times the query's.
 // It's inline so that `rank` rejects a text just as fast in a program that also has searches.
